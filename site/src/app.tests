@@ -1,36 +1,73 @@
-import test_tabs { BrowserTab, css, open_tab, wait }
+import test_tabs { wait }
 import ./rules/geometry { Point }
-import ./rules/sky
+import ./steps { advice, draw, is_lit, kite, landmarks, next_frame, night, open_page }
 
 with test_tabs
 
-const night = css("#sky")
-
-fn lightness(tab: BrowserTab, at: Point) -> Int {
-  color = tab.color_at(night, at.x, at.y)
-  (color.r + color.g + color.b) / 3
-}
-
-// Where the first view puts the bright stars that are near the middle of a window of 1280 by 800.
-fn landmarks() -> List<Point> {
-  to_screen = geometry.Pose.pinning(
-    Point { x: 120.0, y: -20.0 },
-    Point { x: 640.0, y: 325.0 },
-    geometry.polar(650.0 / 640.0, -1.1),
-  )
-  sky.stars[..100]
-    .map(star => to_screen.place(star.position))
-    .filter(at => at.distance(Point { x: 640.0, y: 325.0 }) < 260.0)
-}
+const invitation = "Draw anything on the night, or borrow an idea."
 
 test "the stars are painted where the sky has them, and a drag carries them along" {
-  tab = open_tab("/")
-  wait(100ms)
-  expect landmarks().size > 3 and landmarks().all(at => lightness(tab, at) > 200)
-  tab.point_at(night, 600.0, 300.0)
-  tab.pointer_down()
-  tab.point_at(night, 650.0, 330.0)
-  tab.pointer_up()
-  wait(100ms)
-  expect landmarks().all(at => lightness(tab, at + Point { x: 50.0, y: 30.0 }) > 200)
+  tab = open_page()
+  expect landmarks().size > 3 and landmarks().all(at => is_lit(tab, at))
+  tab.click("Look around")
+  draw(tab, [(600, 300), (650, 330)])
+  next_frame()
+  expect landmarks().all(at => is_lit(tab, at + Point { x: 50.0, y: 30.0 }))
+  tab.click("Draw")
+  expect advice(tab) == invitation
+}
+
+test "a drawing shows under the pointer with its corners ringed, and leaves the sky still" {
+  tab = open_page()
+  draw(tab, kite)
+  next_frame()
+  expect advice(tab) == "4 corners, and each will need a star."
+  expect is_lit(tab, Point { x: 700.0, y: 190.0 }) and is_lit(tab, Point { x: 768.5, y: 260.0 })
+  expect landmarks().all(at => is_lit(tab, at))
+}
+
+test "undo takes back a stroke or a rubbing out, and redo does it again" {
+  tab = open_page()
+  draw(tab, kite)
+  draw(tab, [(640, 520), (800, 600)])
+  tab.click("Rub it out")
+  expect advice(tab) == invitation
+  tab.click("Undo")
+  expect advice(tab).starts_with("5 corners")
+  tab.press("ctrl+z")
+  expect advice(tab).starts_with("4 corners")
+  tab.press("ctrl+shift+z")
+  expect advice(tab).starts_with("5 corners")
+}
+
+test "a tap is too small to find" {
+  tab = open_page()
+  draw(tab, [(600, 300)])
+  expect advice(tab) == "That's too small to find. Keep drawing."
+}
+
+test "a touch that's interrupted, or that turns into a pinch, leaves no mark" {
+  tab = open_page()
+  tab.finger_down(night, 500.0, 200.0)
+  tab.finger_move(night, 700.0, 300.0)
+  if each(true, false) {
+    tab.cancel_touch()
+  } else {
+    tab.finger_down(night, 600.0, 400.0, finger: 2)
+    tab.finger_up(finger: 2)
+    tab.finger_move(night, 800.0, 200.0)
+    tab.finger_up()
+  }
+
+  expect advice(tab) == invitation
+}
+
+test "an idea draws itself, and can be rubbed out halfway" {
+  tab = open_page()
+  tab.click("Boat")
+  expect advice(tab).starts_with("10 corners")
+  wait(500ms)
+  tab.click("Rub it out")
+  wait(2s)
+  expect advice(tab) == invitation
 }

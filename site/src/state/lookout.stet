@@ -8,6 +8,12 @@ pub const home = Camera { center: Point { x: 120.0, y: -20.0 }, span: 640.0, tur
 
 pub var aim = home
 
+// What a drag on the sky does.
+pub type Tool = draw | look
+pub var tool = Tool.draw
+
+pub fn pick_tool(picked: Tool) { @tool = picked }
+
 // From the pane to the window's pixels.
 pub var pane = Pose {}
 

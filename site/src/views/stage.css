@@ -4,4 +4,9 @@ canvas {
   width: 100%;
   height: 100%;
   touch-action: none;
+  cursor: grab;
 }
+
+canvas:focus-visible { outline-offset: -4px }
+canvas:active { cursor: grabbing }
+canvas.drawing { cursor: crosshair }

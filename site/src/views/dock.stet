@@ -1,0 +1,66 @@
+// The words and buttons along the bottom, which say what can be done next.
+import icons { Icon }
+import ../rules/samples { Sample }
+import ../state/lookout
+import ../state/sketch
+import ./icon_button { IconButton }
+
+pub view Dock() {
+  <section class="dock" aria-label="Controls">
+    <p role="status">{@advice}</p>
+    <Drawing/>
+  </section>
+}
+
+live advice = if sketch.is_out_of_ink {
+  "The pen has run dry. Undo a stroke, or find what you have."
+} else if sketch.tracing is some(tracing) {
+  "{tracing.figure.corners.size} corners, and each will need a star."
+} else if not sketch.strokes.is_empty() {
+  "That's too small to find. Keep drawing."
+} else if lookout.tool == :look {
+  "Drag the sky to look around, and scroll or pinch to zoom."
+} else {
+  "Draw anything on the night, or borrow an idea."
+}
+
+// The tools keep their places, so that Undo can be pressed again and again.
+view Drawing() {
+  <div class="buttons">
+    <div class="tools">
+      <Tools/>
+      <IconButton label="Undo" disabled={not sketch.can_undo} on.click={sketch.take_back()}>
+        <Icon name={icons.undo_2}/>
+      </IconButton>
+      <IconButton label="Rub it out" disabled={sketch.strokes.is_empty()} on.click={sketch.clear()}>
+        <Icon name={icons.eraser}/>
+      </IconButton>
+    </div>
+    if sketch.strokes.is_empty() {
+      <div class="samples" role="group" aria-label="Ideas">
+        for sample in Sample.all {
+          <button on.click={sketch.draw_sample(sample)}>{sample.label}</button>
+        }
+      </div>
+    }
+  </div>
+}
+
+view Tools() {
+  <div class="segmented" role="group" aria-label="What a drag does">
+    <IconButton
+      label="Draw"
+      aria-pressed={lookout.tool == :draw}
+      on.click={lookout.pick_tool(:draw)}
+    >
+      <Icon name={icons.pencil}/>
+    </IconButton>
+    <IconButton
+      label="Look around"
+      aria-pressed={lookout.tool == :look}
+      on.click={lookout.pick_tool(:look)}
+    >
+      <Icon name={icons.hand}/>
+    </IconButton>
+  </div>
+}
