@@ -1,6 +1,11 @@
 import test_tabs { wait }
+import ./rules/atlas { Atlas }
 import ./rules/geometry { Point }
-import ./steps { advice, draw, is_lit, kite, landmarks, next_frame, night, open_page }
+import ./rules/sky
+import ./steps {
+  advice, close_up, draw, find_it, has_line_near, is_lit, kite, kite_in, landmarks, next_frame,
+  night, open_page,
+}
 
 with test_tabs
 
@@ -44,6 +49,7 @@ test "a tap is too small to find" {
   tab = open_page()
   draw(tab, [(600, 300)])
   expect advice(tab) == "That's too small to find. Keep drawing."
+  expect tab.is_disabled("Find it in the stars")
 }
 
 test "a touch that's interrupted, or that turns into a pinch, leaves no mark" {
@@ -70,4 +76,44 @@ test "an idea draws itself, and can be rubbed out halfway" {
   tab.click("Rub it out")
   wait(2s)
   expect advice(tab) == invitation
+}
+
+test "the view swings to the best match, upright, and its stars are lit and joined" {
+  tab = open_page()
+  draw(tab, kite)
+  find_it(tab)
+  best = kite_in(Atlas())
+  brightest = sky.name(best.stars.min() else panic("a kite has stars"))
+  expect advice(tab) == "Found! 4 stars, 100% alike. The brightest is {brightest}."
+
+  stars = close_up(best)
+  expect stars.all(star => is_lit(tab, star))
+  expect stars.any(star => star.distance(Point { x: 640.0, y: 565.5 }) < 4.0)
+  for (from, to) in best.figure.lines {
+    expect has_line_near(tab, stars[from].toward(stars[to], 0.5))
+  }
+
+  // The first two corners are the ends of the kite's spine, which wasn't drawn.
+  expect not has_line_near(tab, stars[0].toward(stars[1], 0.5))
+}
+
+test "stopping at any point brings back the drawing and the view, and nothing turns up later" {
+  tab = open_page()
+  draw(tab, kite)
+  tab.click("Find it in the stars")
+  wait(each(200ms, 6s, 12s))
+  tab.press("escape")
+  wait(8s)
+  expect advice(tab) == "4 corners, and each will need a star."
+  expect landmarks().all(at => is_lit(tab, at))
+}
+
+test "the drawing can't be changed while it's being looked for" {
+  tab = open_page()
+  draw(tab, kite)
+  tab.click("Find it in the stars")
+  draw(tab, [(400, 200), (450, 500)])
+  tab.press("ctrl+z")
+  tab.click("Stop")
+  expect advice(tab) == "4 corners, and each will need a star."
 }

@@ -1,6 +1,10 @@
 // What the page tests do, and how they read the canvas.
-import test_tabs { BrowserTab, css, open_tab, wait }
+import test_tabs { BrowserTab, becomes_true, css, open_tab, wait }
+import ./rules/atlas { Atlas, Constellation }
+import ./rules/fit { Fit }
 import ./rules/geometry { Point, Pose }
+import ./rules/helpers { figure_of, leader_of, path }
+import ./rules/search { Search }
 import ./rules/sky
 
 pub const night = css("#sky")
@@ -33,6 +37,14 @@ pub fn is_lit(tab: BrowserTab, at: Point) -> Bool {
   color.r + color.g + color.b > 540
 }
 
+// A thin line may fall between two pixels.
+pub fn has_line_near(tab: BrowserTab, at: Point) -> Bool {
+  [-1.0, 0.0, 1.0].any(shift => {
+    color = tab.color_at(night, at.x + shift, at.y)
+    color.r + color.g + color.b > 420
+  })
+}
+
 // The middle of the pane, in a window of 1280 by 800.
 pub const middle = Point { x: 640.0, y: 325.0 }
 
@@ -43,4 +55,23 @@ pub fn landmarks() -> List<Point> {
   sky.stars[..100]
     .map(star => to_screen.place(star.position))
     .filter(at => at.distance(middle) < 260.0)
+}
+
+pub fn find_it(tab: BrowserTab) {
+  tab.click("Find it in the stars")
+  expect becomes_true(30s, () => advice(tab).starts_with("Found!"))
+  wait(4s)
+}
+
+// What the rules find for the kite, with no page in the way.
+pub fn kite_in(atlas: Atlas) -> Constellation {
+  figure = figure_of([path(kite)])
+  avoided = atlas.constellations.map(it => it.circle())
+  Constellation("Kite", figure, leader_of(Search(figure, atlas.taken(), avoided)))
+}
+
+// Where a constellation's stars are in the window, when it's upright and fills the pane.
+pub fn close_up(constellation: Constellation) -> List<Point> {
+  to_figure = Fit.of(constellation.figure.corners, constellation.positions()).pose().inverse()
+  constellation.positions().map(star => middle + to_figure.place(star) * (0.74 * 0.65))
 }

@@ -1,5 +1,6 @@
 // Paints a drawing as it was drawn, in a glowing chalk.
 import browser
+import ../rules/corners { Line }
 import ../rules/geometry { Point, Pose }
 import ./pen { Pen, add_circle, add_path }
 
@@ -20,10 +21,20 @@ pub fn paint_strokes(ink: Pen, strokes: [List<Point>], to_screen: Pose, shown: F
   }
 }
 
-pub fn paint_corners(ink: Pen, corners: [Point], to_screen: Pose, opacity: F64) {
+pub fn paint_corners(ink: Pen, points: [Point], to_screen: Pose, opacity: F64) {
   ink.begin_path()
-  for corner in corners { add_circle(ink, to_screen.place(corner), 9.0) }
+  for corner in points { add_circle(ink, to_screen.place(corner), 9.0) }
   ink.line_width = 2
   ink.stroke_style = "rgb(255 214 120 / {opacity})"
+  ink.stroke()
+}
+
+// The bare lines of a figure, with its corners at these points of the screen.
+pub fn paint_skeleton(ink: Pen, lines: [Line], points: [Point], color: Str, width: F64) {
+  ink.begin_path()
+  for (from, to) in lines { add_path(ink, [points[from], points[to]]) }
+  for point in points { add_circle(ink, point, width) }
+  ink.line_width = width
+  ink.stroke_style = color
   ink.stroke()
 }

@@ -13,7 +13,7 @@ const greatest_span = 2300.0
 // `span` is how much of the sky fits across the pane.
 pub data Camera { center: Point = Point {}, span: F64, turn: F64 = 0.0 }
 
-pub fn Camera.whole_sky(turn: F64) -> Camera { Camera { span: greatest_span, turn } }
+pub fn Camera.whole_sky(turn: F64) -> Camera { Camera { span: 2.05 * sky.radius, turn } }
 
 // From the sky to the pane.
 pub fn Camera.pose(self) -> Pose {

@@ -57,6 +57,11 @@ pub fn Pose.then(self, next: Pose) -> Pose {
   Pose { axis: Pose { axis: next.axis }.place(@axis), origin: next.place(@origin) }
 }
 
+// This suits two poses that are turned the same way.
+pub fn Pose.toward(self, other: Pose, share: F64) -> Pose {
+  Pose { axis: @axis.toward(other.axis, share), origin: @origin.toward(other.origin, share) }
+}
+
 // The smallest upright box round some points.
 pub data Bounds { low: Point, high: Point }
 

@@ -32,6 +32,11 @@ pub fn Match.new(corners: [Point], stars: [StarId]) -> Match {
   Match { stars: stars.list(), likeness, brightness: stars.sum(sky.brightness) }
 }
 
+pub fn Match.description(self) -> Text {
+  brightest = @stars.max_by(sky.brightness) else panic("a match has stars")
+  "{@stars.size} stars, {@likeness}% alike. The brightest is {sky.name(brightest)}."
+}
+
 fn Match.beats(self, other: Match) -> Bool {
   (@likeness, @brightness) > (other.likeness, other.brightness)
 }

@@ -2,6 +2,7 @@
 import extra/gestures { Motion }
 import ../rules/camera { Camera }
 import ../rules/geometry { Point, Pose }
+import ./motion
 
 // The first view has the Milky Way across it.
 pub const home = Camera { center: Point { x: 120.0, y: -20.0 }, span: 640.0, turn: -1.1 }
@@ -21,7 +22,15 @@ pub fn fit_window(width: F64, height: F64) { @pane = camera.pane_in(width, heigh
 
 pub fn on_pane(x: F64, y: F64) -> Point { @pane.inverse().place(Point { x, y }) }
 
-pub fn follow(motion: Motion) {
-  from = on_pane(motion.x - motion.dx, motion.y - motion.dy)
-  @aim = @aim.dragged(from, on_pane(motion.x, motion.y), motion.scale)
+pub fn follow(drag: Motion) {
+  if glide.running { return }
+  from = on_pane(drag.x - drag.dx, drag.y - drag.dy)
+  @aim = @aim.dragged(from, on_pane(drag.x, drag.y), drag.scale)
+}
+
+pub action glide(goal: Camera, length: Duration) {
+  restart if running
+
+  start = @aim
+  await motion.play(length, share => @aim = start.toward(goal, motion.eased(share)))
 }

@@ -12,6 +12,7 @@
   background: rgb(20 19 12 / 0.92);
   box-shadow: 0 8px 30px rgb(0 0 0 / 0.5);
   text-align: center;
+  outline: none;
 }
 
 p { font-style: italic; font-size: 1.08rem }
@@ -24,7 +25,8 @@ p { font-style: italic; font-size: 1.08rem }
 }
 
 .buttons { gap: 8px 14px }
-.samples { flex: 1 }
+.samples, .wide { flex: 1 }
+.tally { color: #ffd678; font-variant-numeric: tabular-nums }
 .samples button { flex: 1; padding-inline: 6px }
 
 @media (width < 600px) {

@@ -1,18 +1,33 @@
 // The words and buttons along the bottom, which say what can be done next.
 import icons { Icon }
 import ../rules/samples { Sample }
+import ../state/hunt { Progress }
 import ../state/lookout
 import ../state/sketch
 import ./icon_button { IconButton }
 
 pub view Dock() {
-  <section class="dock" aria-label="Controls">
+  <section class="dock" aria-label="Controls" tabindex="-1">
     <p role="status">{@advice}</p>
-    <Drawing/>
+    match hunt.phase {
+      :drawing => <Drawing/>
+      :searching(progress) => <Searching progress={progress}/>
+      :found(_) => <div class="buttons">
+        <button on.click={hunt.back_to_drawing()}>"Back to my drawing"</button>
+      </div>
+    }
   </section>
 }
 
-live advice = if sketch.is_out_of_ink {
+live advice = match hunt.phase {
+  :drawing => @drawing_advice
+  :searching(_) => "Trying it all over the sky, large and small, every way up…"
+  :found(find) if hunt.showing.swung < 1.0 =>
+    "There it is, the best of {find.tries.with_commas()} tries…"
+  :found(find) => "Found! {find.best.description()}"
+}
+
+live drawing_advice = if sketch.is_out_of_ink {
   "The pen has run dry. Undo a stroke, or find what you have."
 } else if sketch.tracing is some(tracing) {
   "{tracing.figure.corners.size} corners, and each will need a star."
@@ -42,7 +57,22 @@ view Drawing() {
           <button on.click={sketch.draw_sample(sample)}>{sample.label}</button>
         }
       </div>
+    } else {
+      <button class="primary wide" disabled={sketch.tracing is none} on.click={hunt.begin()}>
+        <Icon name={icons.sparkles}/>
+        "Find it in the stars"
+      </button>
     }
+  </div>
+}
+
+view Searching(progress: Progress) {
+  <div class="buttons">
+    <span class="tally wide">
+      "{progress.tries.with_commas()} tries"
+      if progress.leader is some(leader) { " · best so far {leader.likeness}%" }
+    </span>
+    <button class="ghost" on.click={hunt.back_to_drawing()}>"Stop"</button>
   </div>
 }
 

@@ -1,19 +1,30 @@
 // Paints one frame of whatever is going on.
 import browser
 import ../paint/chalk
+import ../paint/engraving { Style }
 import ../paint/night
 import ../paint/pen { Pen }
+import ../rules/artwork
 import ../rules/geometry { Point, Pose }
 import ../rules/samples { Sample }
+import ../rules/sky
+import ../rules/warp { Warp }
+import ../state/hunt { Find, Progress, Reveal }
 import ../state/lookout
+import ../state/motion
 import ../state/sketch
 
 const hint = Sample.teapot.strokes()
 
 pub fn paint(ink: Pen, dome: HTMLCanvasElement, size: Point, seconds: F64) {
-  night.paint(ink, dome, lookout.aim.pose().then(lookout.pane), size, seconds)
-  if sketch.is_blank { paint_hint(ink, seconds) }
-  paint_sketch(ink)
+  to_screen = lookout.aim.pose().then(lookout.pane)
+  night.paint(ink, dome, to_screen, size, seconds)
+  match hunt.phase {
+    :drawing if sketch.is_blank => paint_hint(ink, seconds)
+    :drawing => paint_sketch(ink)
+    :searching(progress) => paint_search(ink, progress, to_screen)
+    :found(find) => paint_find(ink, find, to_screen)
+  }
 }
 
 // A faint teapot draws itself over and over, to show a newcomer what to do.
@@ -28,4 +39,51 @@ fn paint_sketch(ink: Pen) {
   if sketch.shown == 1.0 and sketch.tracing is some(tracing) {
     chalk.paint_corners(ink, tracing.figure.corners, tracing.pose.then(lookout.pane), 1.0)
   }
+}
+
+const waiting_opacity = 0.25
+
+fn paint_search(ink: Pen, progress: Progress, to_screen: Pose) {
+  figure = progress.tracing.figure
+  chalk.paint_strokes(ink, sketch.strokes, lookout.pane, 1.0, waiting_opacity)
+  if motion.is_reduced() { return }
+  for i, pose in progress.trail {
+    points = figure.corners.map(corner => to_screen.place(pose.place(corner)))
+    freshness = F64(i + 1) / F64(progress.trail.size)
+    chalk.paint_skeleton(
+      ink,
+      figure.lines,
+      points,
+      "rgb(190 240 255 / {0.7 * freshness * freshness})",
+      1.0,
+    )
+  }
+
+  leader = progress.leader else return
+  points = leader.stars.map(star => to_screen.place(sky.position(star)))
+  chalk.paint_skeleton(ink, figure.lines, points, "rgb(255 214 120)", 1.8)
+}
+
+// The drawing stays on the pane while the sky swings in behind it. Then the stars are joined, and
+// the chalk turns to gold as it bends to meet them.
+fn paint_find(ink: Pen, find: Find, to_screen: Pose) {
+  Reveal { swung, joined, bent } = hunt.showing
+  figure = find.tracing.figure
+  style = Style { palette: :starlight, to_screen }
+  if swung < 1.0 {
+    held = find.tracing.pose.toward(artwork.close_up_pose, swung).then(lookout.pane)
+    chalk.paint_strokes(ink, figure.strokes, held, 1.0, waiting_opacity + 0.3 * swung)
+    chalk.paint_corners(ink, figure.corners, held, swung)
+  } else {
+    bending = Warp(figure.corners, find.best.stars.map(sky.position))
+    outline = bending.place_paths(figure.strokes, bend: bent)
+    rings = figure.corners.map(corner => bending.place(corner, bend: bent))
+    chalk.paint_strokes(ink, outline, to_screen, 1.0, (waiting_opacity + 0.3) * (1.0 - bent))
+    chalk.paint_corners(ink, rings, to_screen, 1.0 - bent * bent)
+    engraving.paint_hatching(ink, find.artwork, Style { ..style, opacity: bent.powi(4) })
+    engraving.paint_outline(ink, outline, Style { ..style, opacity: bent })
+  }
+
+  engraving.paint_lines(ink, find.artwork, style, joined)
+  engraving.paint_stars(ink, find.artwork, style)
 }

@@ -4,6 +4,7 @@ import extra/gestures
 import ../paint/night
 import ../paint/pen
 import ../rules/geometry { Point }
+import ../state/hunt
 import ../state/lookout
 import ../state/motion
 import ../state/sketch
@@ -26,7 +27,7 @@ fn keep_painting(canvas: HTMLCanvasElement) {
 
 pub view Stage() {
   var pointers = gestures.Pointers.new()
-  live can_draw = lookout.tool == :draw
+  live can_draw = hunt.is_drawing and lookout.tool == :draw
 
   // The pointer that's drawing, if one is. Any other drags the sky.
   var pen_id: Int? = none

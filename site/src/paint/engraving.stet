@@ -1,0 +1,85 @@
+// Paints a constellation as an old atlas would, either in light on the night or in ink on paper.
+import browser
+import ../rules/artwork { Artwork }
+import ../rules/geometry { Point, Pose }
+import ../rules/sky
+import ./night
+import ./pen { Pen, add_circle, add_path }
+
+pub table Palette | figure: Str   | line: Str     | star: Str {
+  starlight       | "236 190 110" | "214 234 255" | "255 252 240"
+  print           | "150 74 38"   | "30 48 92"    | "24 30 52"
+}
+
+// How a constellation is seen.
+pub data Style { palette: Palette, to_screen: Pose, opacity: F64 = 1.0 }
+
+// Lines are thinner from far off.
+fn Style.weight(self) -> F64 { @to_screen.scale().sqrt().clamp(0.55, 1.5) }
+
+pub fn paint(ink: Pen, artwork: Artwork, style: Style) {
+  paint_hatching(ink, artwork, style)
+  paint_outline(ink, artwork.outline, style)
+  paint_lines(ink, artwork, style, 1.0)
+  paint_stars(ink, artwork, style)
+}
+
+fn add_paths(ink: Pen, paths: [List<Point>], to_screen: Pose) {
+  for path in paths { add_path(ink, path.map(point => to_screen.place(point))) }
+}
+
+fn stroke(ink: Pen, color: Str, opacity: F64, width: F64) {
+  ink.stroke_style = "rgb({color} / {opacity})"
+  ink.line_width = width
+  ink.stroke()
+}
+
+pub fn paint_hatching(ink: Pen, artwork: Artwork, style: Style) {
+  width = min(style.to_screen.scale() * 0.6, 1.0)
+  for (paths, strength) in [(artwork.hatching.tone, 0.24), (artwork.hatching.shade, 0.5)] {
+    ink.begin_path()
+    add_paths(ink, paths, style.to_screen)
+    stroke(ink, style.palette.figure, strength * style.opacity, width)
+  }
+}
+
+// Going over it again a little to one side makes the line swell and thin, as a broad nib's does.
+pub fn paint_outline(ink: Pen, outline: [List<Point>], style: Style) {
+  nib = Point { x: 0.45, y: 0.45 } * style.weight()
+  ink.begin_path()
+  for shift in [nib, nib * -1.0] {
+    add_paths(ink, outline, style.to_screen.then(Pose { origin: shift }))
+  }
+
+  stroke(ink, style.palette.figure, 0.95 * style.opacity, 1.1 * style.weight())
+}
+
+// The lines are drawn one after another as `joined` goes from 0 to 1. Each stops short of its
+// stars.
+pub fn paint_lines(ink: Pen, artwork: Artwork, style: Style, joined: F64) {
+  ink.begin_path()
+  for i, (a, b) in artwork.lines {
+    share = min(joined * F64(artwork.lines.size) - F64(i), 1.0)
+    if share <= 0.0 { break }
+    (from, to) = (style.to_screen.place(sky.position(a)), style.to_screen.place(sky.position(b)))
+    gap = min(6.5 * style.weight() / from.distance(to), 0.3)
+    add_path(ink, [from.toward(to, gap), from.toward(to, gap + (1.0 - 2.0 * gap) * share)])
+  }
+
+  stroke(ink, style.palette.line, 0.9 * style.opacity, 1.2 * style.weight())
+}
+
+pub fn paint_stars(ink: Pen, artwork: Artwork, style: Style) {
+  for star in artwork.stars {
+    at = style.to_screen.place(sky.position(star))
+    radius = night.star_radius(sky.brightness(star), style.to_screen.scale()) + 1.2 * style.weight()
+    if style.palette == :starlight {
+      pen.glow(ink, at, radius * 5.5, "255 226 160", 0.6 * style.opacity)
+    }
+
+    ink.begin_path()
+    add_circle(ink, at, radius)
+    ink.fill_style = "rgb({style.palette.star} / {style.opacity})"
+    ink.fill()
+  }
+}

@@ -1,0 +1,33 @@
+// A constellation's picture, laid out in the sky and ready to paint.
+import ./camera { Camera }
+import ./figure { Figure }
+import ./geometry { Circle, Point, Pose }
+import ./hatching { Hatching }
+import ./sky { StarId }
+import ./warp { Warp }
+
+// Seen close up, a figure fills this much of the pane, and is the way up that it was drawn.
+pub const close_up_pose = Pose { axis: Point { x: 0.74 } }
+
+pub data Artwork {
+  stars: List<StarId>,
+  lines: List<(StarId, StarId)>,
+  outline: List<List<Point>>,
+  hatching: Hatching,
+  circle: Circle,
+  close_up: Camera,
+}
+
+pub fn Artwork.new(figure: Figure, stars: [StarId]) -> Artwork {
+  warp = Warp(figure.corners, stars.map(sky.position))
+  flat = hatching.hatch(figure)
+  outline = warp.place_paths(figure.strokes)
+  Artwork {
+    stars: stars.list(),
+    lines: figure.lines.map(((from, to)) => (stars[from], stars[to])),
+    circle: Circle.around(outline.flat_map(path => path)),
+    outline,
+    hatching: Hatching { tone: warp.place_paths(flat.tone), shade: warp.place_paths(flat.shade) },
+    close_up: Camera.with_pose(warp.pose.inverse().then(close_up_pose)),
+  }
+}

@@ -1,0 +1,101 @@
+// Takes a drawing through the search, and shows what was found.
+import widgets/toasts
+import ../rules/artwork { Artwork }
+import ../rules/camera { Camera }
+import ../rules/figure { Tracing }
+import ../rules/geometry { Pose }
+import ../rules/matches { Match }
+import ../rules/search { Search }
+import ./lookout
+import ./motion
+import ./sketch
+
+// The search could go faster, but at a star a millisecond there's time to watch it.
+const max_stars_a_frame = 100
+const trail_length = 22
+const swing_time = 1900ms
+
+// A find is shown in three acts, each of which goes from 0 to 1.
+pub data Reveal { swung: F64 = 0.0, joined: F64 = 0.0, bent: F64 = 0.0 }
+
+// `trail` has some of the latest places that were tried, oldest first.
+pub data Progress {
+  tracing: Tracing,
+  tries: Int = 0,
+  trail: List<Pose> = [],
+  leader: Match? = none,
+}
+
+pub data Find { tracing: Tracing, best: Match, tries: Int, artwork: Artwork }
+
+pub type Phase = drawing | searching(Progress) | found(Find)
+
+pub var phase = Phase.drawing
+
+pub var showing = Reveal {}
+
+pub live is_drawing = @phase is :drawing
+
+var view_before = lookout.home
+
+pub fn begin() {
+  tracing = sketch.tracing else return
+  if not @is_drawing { return }
+  sketch.drop_stroke()
+  @view_before = lookout.aim
+  look_for(tracing)
+}
+
+// Goes back to the drawing as it was, from any point in the search or the showing.
+pub fn back_to_drawing() {
+  if @is_drawing { return }
+  look_for.stop()
+  @phase = :drawing
+  lookout.glide(@view_before, 900ms)
+}
+
+action look_for(tracing: Tracing) {
+  restart if running
+
+  lookout.glide(Camera.whole_sky(lookout.aim.turn), 900ms)
+  var seeker = Search(tracing.figure, Set(), [])
+  await sweep(edit seeker, tracing)
+  best = seeker.contest.leader else {
+    toasts.show("Too few stars are left for that. Try fewer corners, or let a constellation go.")
+    return back_to_drawing()
+  }
+
+  await show(Find {
+    artwork: Artwork(tracing.figure, best.stars),
+    tracing,
+    best,
+    tries: seeker.tries,
+  })
+}
+
+fn show(find: Find) {
+  @showing = Reveal {}
+  @phase = :found(find)
+  lookout.glide(find.artwork.close_up, swing_time)
+  await motion.play(swing_time, share => @showing.swung = motion.eased(share))
+  await motion.play(1100ms, share => @showing.joined = share)
+  await motion.play(1300ms, share => @showing.bent = motion.eased(share))
+}
+
+fn sweep(edit seeker: Search, tracing: Tracing) {
+  var progress = Progress { tracing }
+  @phase = :searching(progress)
+  var last_frame = await Window.next_frame()
+  while not seeker.is_over() {
+    now = await Window.next_frame()
+    seeker.advance((now - last_frame).to_int_clamped(1, max_stars_a_frame))
+    last_frame = now
+    if seeker.tries > progress.tries and seeker.latest is some((first, second)) {
+      progress.trail.push(seeker.pose_on(first, second))
+      if progress.trail.size > trail_length { _ = progress.trail.remove(0) }
+    }
+
+    (progress.tries, progress.leader) = (seeker.tries, seeker.contest.leader)
+    @phase = :searching(progress)
+  }
+}
