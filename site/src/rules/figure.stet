@@ -21,7 +21,7 @@ pub Figure is Json
 fn is_sound(strokes: [List<Point>], points: [Point], lines: [Line]) -> Bool {
   2 <= points.size <= corners.max_count
     and points.all(point => is_on_pad(point))
-    and points[0] != points[1]
+    and points.all(point => points.count(other => other.distance(point) < 1.0) == 1)
     and strokes.all(stroke => not stroke.is_empty() and stroke.all(point => is_on_pad(point)))
     and lines.all(((from, to)) => 0 <= from < points.size and 0 <= to < points.size)
 }

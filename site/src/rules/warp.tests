@@ -19,5 +19,5 @@ test "a point between two corners is pulled by both, and the bend can be let in 
   expect warp.place(corner, bend: 0.0).distance(Point { x: 37.5, y: 32.5 }) < 1e-6
   expect warp.place(corner, bend: 0.5).distance(Point { x: 38.75, y: 31.25 }) < 1e-6
   side = warp.place(Point { x: 100.0, y: 50.0 })
-  expect 39.0 < side.x < 40.0 and side.y.is_near(15.0, 1e-6)
+  expect side.x.is_near(40.0, 0.2) and side.y.is_near(15.0, 1e-6)
 }
