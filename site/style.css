@@ -35,3 +35,6 @@
 }
 
 .night h1 span { display: block; font-size: 0.68em; font-style: italic }
+
+/* The controls are along the bottom, so notices go at the top. */
+.toasts { --toasts-inset: 5rem 1rem auto auto }

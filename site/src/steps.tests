@@ -1,4 +1,5 @@
 // What the page tests do, and how they read the canvas.
+import json
 import test_tabs { BrowserTab, becomes_true, css, open_tab, wait }
 import ./rules/atlas { Atlas, Constellation }
 import ./rules/fit { Fit }
@@ -74,4 +75,17 @@ pub fn kite_in(atlas: Atlas) -> Constellation {
 pub fn close_up(constellation: Constellation) -> List<Point> {
   to_figure = Fit.of(constellation.figure.corners, constellation.positions()).pose().inverse()
   constellation.positions().map(star => middle + to_figure.place(star) * (0.74 * 0.65))
+}
+
+pub fn name_it(tab: BrowserTab, name: Str) {
+  tab.type("Its name", name)
+  tab.click("Name it")
+}
+
+pub fn saved_atlas(tab: BrowserTab) -> Atlas {
+  json.decode<Atlas>(tab.stored(:local, "atlas") else return Atlas())
+}
+
+pub fn saved_names(tab: BrowserTab) -> List<Text> {
+  saved_atlas(tab).constellations.map(it => Text(it.name))
 }

@@ -1,14 +1,14 @@
 // Paints a constellation as an old atlas would, either in light on the night or in ink on paper.
 import browser
 import ../rules/artwork { Artwork }
-import ../rules/geometry { Point, Pose }
+import ../rules/geometry { Bounds, Point, Pose }
 import ../rules/sky
 import ./night
 import ./pen { Pen, add_circle, add_path }
 
-pub table Palette | figure: Str   | line: Str     | star: Str {
-  starlight       | "236 190 110" | "214 234 255" | "255 252 240"
-  print           | "150 74 38"   | "30 48 92"    | "24 30 52"
+pub table Palette | figure: Str   | line: Str     | star: Str     | ground: Str {
+  starlight       | "236 190 110" | "214 234 255" | "255 252 240" | "8 13 38"
+  print           | "150 74 38"   | "30 48 92"    | "24 30 52"    | "251 245 230"
 }
 
 // How a constellation is seen.
@@ -82,4 +82,20 @@ pub fn paint_stars(ink: Pen, artwork: Artwork, style: Style) {
     ink.fill_style = "rgb({style.palette.star} / {style.opacity})"
     ink.fill()
   }
+}
+
+// A name is always level, and hangs below its figure however the sky is turned.
+pub fn paint_name(ink: Pen, name: Str, artwork: Artwork, style: Style) {
+  box = Bounds.around(
+    artwork.outline.flat_map(path => path.map(point => style.to_screen.place(point)))
+  )
+  size = 17.0 * style.weight()
+  ink.font = "italic {size}px {pen.typeface}"
+  ink.text_align = :center
+  ink.text_baseline = :top
+  ink.line_width = size / 4.0
+  ink.stroke_style = "rgb({style.palette.ground} / {0.7 * style.opacity})"
+  ink.fill_style = "rgb({style.palette.star} / {style.opacity})"
+  ink.stroke_text(name, box.middle().x, box.high.y + size / 2.0)
+  ink.fill_text(name, box.middle().x, box.high.y + size / 2.0)
 }

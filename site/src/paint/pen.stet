@@ -5,6 +5,10 @@ import ../rules/geometry { Point, Pose }
 
 pub type Pen = CanvasRenderingContext2D
 
+// This is the same as the page's, in style.css.
+pub const typeface =
+  `"Iowan Old Style", "Palatino Linotype", Palatino, Georgia, "Liberation Serif", serif`
+
 // Gives the canvas `sharpness` pixels for each one that it's drawn in, and returns a pen for it.
 pub fn prepare(canvas: HTMLCanvasElement, width: F64, height: F64, sharpness: F64) -> Pen? {
   (across, down) = ((width * sharpness).to_int_clamped(1), (height * sharpness).to_int_clamped(1))

@@ -1,11 +1,13 @@
 // Takes a drawing through the search, and shows what was found.
 import widgets/toasts
 import ../rules/artwork { Artwork }
+import ../rules/atlas { Constellation }
 import ../rules/camera { Camera }
 import ../rules/figure { Tracing }
 import ../rules/geometry { Pose }
 import ../rules/matches { Match }
 import ../rules/search { Search }
+import ./library
 import ./lookout
 import ./motion
 import ./sketch
@@ -36,6 +38,9 @@ pub var showing = Reveal {}
 
 pub live is_drawing = @phase is :drawing
 
+// It outlasts a search that has to be run again.
+pub var typed_name = ""
+
 var view_before = lookout.home
 
 pub fn begin() {
@@ -43,6 +48,7 @@ pub fn begin() {
   if not @is_drawing { return }
   sketch.drop_stroke()
   @view_before = lookout.aim
+  @typed_name = sketch.sample.map(sample => "The {sample.label}") else ""
   look_for(tracing)
 }
 
@@ -54,11 +60,32 @@ pub fn back_to_drawing() {
   lookout.glide(@view_before, 900ms)
 }
 
+pub fn set_name(typed: Str) { @typed_name = typed }
+
+pub fn keep() {
+  :found(find) = @phase else return
+  name = atlas.read_name(@typed_name) else return
+  if not library.add(Constellation(name, find.tracing.figure, find.best)) {
+    toasts.show("Another constellation has just taken some of those stars. Looking again…")
+    return look_for(find.tracing)
+  }
+
+  look_for.stop()
+  @phase = :drawing
+  sketch.start_afresh()
+  toasts.show("{name} is on your star chart.", kind: :success)
+
+  // Stepping back shows it among its neighbors.
+  close_up = find.artwork.close_up
+  lookout.glide(Camera { ..close_up, span: close_up.span * 2.3 }, 1200ms)
+}
+
 action look_for(tracing: Tracing) {
   restart if running
 
   lookout.glide(Camera.whole_sky(lookout.aim.turn), 900ms)
-  var seeker = Search(tracing.figure, Set(), [])
+  others = library.current.constellations.map(it => it.circle())
+  var seeker = Search(tracing.figure, library.current.taken(), others)
   await sweep(edit seeker, tracing)
   best = seeker.contest.leader else {
     toasts.show("Too few stars are left for that. Try fewer corners, or let a constellation go.")

@@ -23,6 +23,7 @@ pub var shown = 1.0
 var history = undo.History<List<List<Point>>>.new(max_steps: 200)
 
 pub live tracing = figure.trace(@strokes, least_size)
+pub live sample = Sample.all.first_where(idea => full_size(idea) == @strokes)
 pub live is_blank = @strokes.is_empty() and @wet.is_empty()
 pub live can_undo = @history.can_undo()
 pub live is_out_of_ink = @strokes.sum(stroke => stroke.size) + @wet.size >= max_points
@@ -45,9 +46,19 @@ pub fn drop_stroke() { @wet = [] }
 
 pub fn clear() { set_strokes([]) }
 
-pub fn draw_sample(sample: Sample) {
-  set_strokes(sample.strokes().map(stroke => stroke.map(point => point * 7.0)))
+// A drawing that has become a constellation isn't there to be undone.
+pub fn start_afresh() {
+  clear()
+  @history.clear()
+}
+
+pub fn draw_sample(idea: Sample) {
+  set_strokes(full_size(idea))
   write_out()
+}
+
+fn full_size(idea: Sample) -> List<List<Point>> {
+  idea.strokes().map(stroke => stroke.map(point => point * 7.0))
 }
 
 pub fn take_back() {

@@ -26,6 +26,7 @@ p { font-style: italic; font-size: 1.08rem }
 
 .buttons { gap: 8px 14px }
 .samples, .wide { flex: 1 }
+input { width: 0 }
 .tally { color: #ffd678; font-variant-numeric: tabular-nums }
 .samples button { flex: 1; padding-inline: 6px }
 

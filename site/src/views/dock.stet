@@ -1,5 +1,6 @@
 // The words and buttons along the bottom, which say what can be done next.
 import icons { Icon }
+import ../rules/atlas
 import ../rules/samples { Sample }
 import ../state/hunt { Progress }
 import ../state/lookout
@@ -12,9 +13,7 @@ pub view Dock() {
     match hunt.phase {
       :drawing => <Drawing/>
       :searching(progress) => <Searching progress={progress}/>
-      :found(_) => <div class="buttons">
-        <button on.click={hunt.back_to_drawing()}>"Back to my drawing"</button>
-      </div>
+      :found(_) => <Naming/>
     }
   </section>
 }
@@ -74,6 +73,28 @@ view Searching(progress: Progress) {
     </span>
     <button class="ghost" on.click={hunt.back_to_drawing()}>"Stop"</button>
   </div>
+}
+
+view Naming() {
+  // On a phone, the keyboard would cover the stars.
+  var takes_focus = Window.matches_media("(pointer: fine)")
+
+  <form class="buttons" on.submit={hunt.keep()}>
+    <IconButton label="Back to my drawing" on.click={hunt.back_to_drawing()}>
+      <Icon name={icons.arrow_left}/>
+    </IconButton>
+    <input
+      class="wide"
+      aria-label="Its name"
+      placeholder="What will you call it?"
+      autocomplete="off"
+      maxlength={atlas.longest_name}
+      autofocus={@takes_focus}
+      value={hunt.typed_name}
+      on.input={hunt.set_name(value)}
+    />
+    <button class="primary" disabled={atlas.read_name(hunt.typed_name) is none}>"Name it"</button>
+  </form>
 }
 
 view Tools() {

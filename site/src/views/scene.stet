@@ -10,6 +10,7 @@ import ../rules/samples { Sample }
 import ../rules/sky
 import ../rules/warp { Warp }
 import ../state/hunt { Find, Progress, Reveal }
+import ../state/library { Entry }
 import ../state/lookout
 import ../state/motion
 import ../state/sketch
@@ -19,11 +20,23 @@ const hint = Sample.teapot.strokes()
 pub fn paint(ink: Pen, dome: HTMLCanvasElement, size: Point, seconds: F64) {
   to_screen = lookout.aim.pose().then(lookout.pane)
   night.paint(ink, dome, to_screen, size, seconds)
+  paint_atlas(ink, to_screen, size)
   match hunt.phase {
-    :drawing if sketch.is_blank => paint_hint(ink, seconds)
+    :drawing if sketch.is_blank and library.count == 0 => paint_hint(ink, seconds)
     :drawing => paint_sketch(ink)
     :searching(progress) => paint_search(ink, progress, to_screen)
     :found(find) => paint_find(ink, find, to_screen)
+  }
+}
+
+// The named constellations stand back while a new one is being made.
+fn paint_atlas(ink: Pen, to_screen: Pose, size: Point) {
+  style = Style { palette: :starlight, to_screen, opacity: if sketch.is_blank { 1.0 } else { 0.3 } }
+  for Entry { constellation, artwork: picture } in library.entries {
+    distance = to_screen.place(picture.circle.center).distance(size / 2.0)
+    if distance > size.length() / 2.0 + picture.circle.radius * to_screen.scale() { continue }
+    engraving.paint(ink, picture, style)
+    engraving.paint_name(ink, constellation.name, picture, style)
   }
 }
 
