@@ -1,40 +1,14 @@
-import widgets/shortcuts { Command }
+// Draw any little figure, and the page searches a fixed, invented sky for the stars that make it
+// best.
+import router
 import widgets/toasts { ToastList }
 import widgets/tooltips { Tooltips }
-import ./state/hunt
-import ./state/sketch
-import ./views/dock { Dock }
-import ./views/stage { Stage }
-import ./views/tent { Tent }
+import ./views/atlas_screen { AtlasScreen }
+import ./views/night_screen { NightScreen }
 
-type Shortcut = undo | redo | back
-
-live commands: List<Command<Shortcut>> = if hunt.is_drawing {
-  [
-    Command { id: :undo, label: "Undo", keys: "mod+z" },
-    Command { id: :redo, label: "Redo", keys: "mod+shift+z" },
-  ]
-} else {
-  [Command { id: :back, label: "Back to my drawing", keys: "escape" }]
-}
-
-fn run(shortcut: Shortcut) {
-  match shortcut {
-    :undo => sketch.take_back()
-    :redo => sketch.redo()
-    :back => hunt.back_to_drawing()
-  }
-}
-
+// The screens differ only in their query, so any host that serves files can serve both.
 view Page() {
-  var keys = shortcuts.Listener()
-
-  <main class="night dark" on.keydown={run(@keys.press(event, @commands) else return)}>
-    <Stage/>
-    <Tent/>
-    <header><h1>"Find It " <span>"in the Stars"</span></h1></header>
-    <Dock/>
-    <Tooltips/>
-    <ToastList/>
-  </main>
+  if router.query("view") == "chart" { <AtlasScreen/> } else { <NightScreen/> }
+  <Tooltips/>
+  <ToastList/>
 }

@@ -1,10 +1,13 @@
 // What the page tests do, and how they read the canvas.
 import json
-import test_tabs { BrowserTab, becomes_true, css, open_tab, wait }
-import ./rules/atlas { Atlas, Constellation }
+import test_tabs { BrowserTab, becomes_true, css, open_blank_tab, open_tab, wait }
+import ./rules/atlas { Atlas, Constellation, Name }
+import ./rules/figure { Figure }
 import ./rules/fit { Fit }
 import ./rules/geometry { Point, Pose }
 import ./rules/helpers { figure_of, leader_of, path }
+import ./rules/matches { Match }
+import ./rules/samples { Sample }
 import ./rules/search { Search }
 import ./rules/sky
 
@@ -67,8 +70,11 @@ pub fn find_it(tab: BrowserTab) {
 // What the rules find for the kite, with no page in the way.
 pub fn kite_in(atlas: Atlas) -> Constellation {
   figure = figure_of([path(kite)])
-  avoided = atlas.constellations.map(it => it.circle())
-  Constellation("Kite", figure, leader_of(Search(figure, atlas.taken(), avoided)))
+  Constellation("Kite", figure, best_match(figure, atlas))
+}
+
+fn best_match(figure: Figure, atlas: Atlas) -> Match {
+  leader_of(Search(figure, atlas.taken(), atlas.constellations.map(it => it.circle())))
 }
 
 // Where a constellation's stars are in the window, when it's upright and fills the pane.
@@ -88,4 +94,24 @@ pub fn saved_atlas(tab: BrowserTab) -> Atlas {
 
 pub fn saved_names(tab: BrowserTab) -> List<Text> {
   saved_atlas(tab).constellations.map(it => Text(it.name))
+}
+
+// The sample drawings, found one after another.
+pub fn atlas_of(names: [Name]) -> Atlas {
+  var filled = Atlas()
+  for i, name in names {
+    figure = figure_of(Sample.all[i % Sample.all.size].strokes())
+    expect filled.add(Constellation(name, figure, best_match(figure, filled)))
+  }
+
+  filled
+}
+
+pub fn open_with(saved: Atlas, address: Str) -> BrowserTab {
+  tab = open_blank_tab()
+  tab.store(:local, "atlas", json.encode(saved))
+  tab.visit(address)
+  tab.set_frame_rate(5)
+  next_frame()
+  tab
 }

@@ -4,7 +4,7 @@ import ../rules/artwork { Artwork }
 import ../rules/geometry { Bounds, Point, Pose }
 import ../rules/sky
 import ./night
-import ./pen { Pen, add_circle, add_path }
+import ./pen { Pen, add_circle, add_path, stroke }
 
 pub table Palette | figure: Str   | line: Str     | star: Str     | ground: Str {
   starlight       | "236 190 110" | "214 234 255" | "255 252 240" | "8 13 38"
@@ -26,12 +26,6 @@ pub fn paint(ink: Pen, artwork: Artwork, style: Style) {
 
 fn add_paths(ink: Pen, paths: [List<Point>], to_screen: Pose) {
   for path in paths { add_path(ink, path.map(point => to_screen.place(point))) }
-}
-
-fn stroke(ink: Pen, color: Str, opacity: F64, width: F64) {
-  ink.stroke_style = "rgb({color} / {opacity})"
-  ink.line_width = width
-  ink.stroke()
 }
 
 pub fn paint_hatching(ink: Pen, artwork: Artwork, style: Style) {

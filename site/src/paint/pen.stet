@@ -41,7 +41,14 @@ pub fn add_path(pen: Pen, points: [Point]) {
   for point in points { pen.line_to(point.x, point.y) }
 }
 
-// A soft spot of light. `color` is red, green and blue, as in "255 220 160".
+// Here and below, `color` is red, green and blue, as in "255 220 160".
+pub fn stroke(ink: Pen, color: Str, opacity: F64, width: F64) {
+  ink.stroke_style = "rgb({color} / {opacity})"
+  ink.line_width = width
+  ink.stroke()
+}
+
+// A soft spot of light.
 pub fn glow(pen: Pen, center: Point, radius: F64, color: Str, strength: F64) {
   light = pen.create_radial_gradient(center.x, center.y, 0, center.x, center.y, radius)
   light.add_color_stop(0, "rgb({color} / {strength})")

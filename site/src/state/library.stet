@@ -7,6 +7,7 @@ live saved = storage.slot("atlas", Atlas())
 
 pub live current = @saved.value
 pub live count = @current.constellations.size
+pub live is_unreadable = @saved.is_unreadable
 
 pub data Entry { constellation: Constellation, artwork: Artwork }
 

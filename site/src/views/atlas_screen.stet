@@ -1,0 +1,74 @@
+// The star chart, with a plate for each constellation.
+import browser
+import icons { Icon }
+import ../paint/chart
+import ../state/library { Entry }
+
+action save_picture() {
+  skip if running
+
+  canvas = document.element("canvas#chart")
+  picture = await canvas.blob("image/png") else return
+  Files.download(File([picture], "star-chart.png", type: "image/png"))
+}
+
+pub view AtlasScreen() {
+  <main class="atlas light">
+    <title>"Star chart · Find It in the Stars"</title>
+    <nav>
+      <a class="button ghost" href="?view=sky"><Icon name={icons.tent}/>"Back to the tent"</a>
+      <h1 class="sr-only">"Star chart"</h1>
+      <button class="end" on.click={save_picture()}>
+        <Icon name={icons.download}/>"Save picture"
+      </button>
+      <button class="primary" on.click={Window.print()}><Icon name={icons.printer}/>"Print"</button>
+    </nav>
+    <Chart/>
+    <section>
+      <h2>"The constellations"</h2>
+      if library.is_unreadable {
+        <p class="alert warning">
+          "The chart that was saved in this browser couldn't be read, so this is a new one."
+        </p>
+      }
+      if library.count == 0 {
+        <p>
+          "None has a name yet. Go back to the tent, draw something and find it, and it will be engraved here."
+        </p>
+      }
+      <ul tabindex="-1">
+        for entry in library.entries key entry.constellation.stars { <Plate entry={entry}/> }
+      </ul>
+    </section>
+  </main>
+}
+
+view Chart() {
+  task repaint {
+    restart on library.current
+
+    await next_draw()
+    canvas = document.element("canvas#chart")
+    chart.paint(canvas, library.entries.map(entry => (entry.constellation.name[..], entry.artwork)))
+  }
+
+  <canvas
+    id="chart"
+    role="img"
+    aria-label="A chart of the whole sky, with {library.count.with_noun("constellation", "constellations")}"
+  ></canvas>
+}
+
+view Plate(entry: Entry) {
+  <li>
+    <canvas
+      role="img"
+      aria-label="{entry.constellation.name}, drawn over its stars"
+      on.mount={chart.paint_plate(element, entry.artwork)}
+    ></canvas>
+    <div class="caption">
+      <h3>{entry.constellation.name}</h3>
+      <p>{entry.constellation.as_match().description()}</p>
+    </div>
+  </li>
+}

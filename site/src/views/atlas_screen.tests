@@ -1,0 +1,84 @@
+import test_tabs { BrowserTab, css }
+import ../rules/atlas { Constellation }
+import ../rules/fit { Fit }
+import ../rules/geometry { Point }
+import ../steps { atlas_of, draw, find_it, kite, name_it, next_frame, open_page, open_with }
+
+with test_tabs
+
+const chart_address = "/?view=chart"
+
+// `at` is a share of the way across and down the canvas.
+fn is_inked(tab: BrowserTab, canvas: Str, at: Point) -> Bool {
+  side = tab.bounding_box(canvas).width
+  color = tab.color_at(canvas, at.x * side, at.y * side)
+  color.r + color.g + color.b < 130
+}
+
+// A constellation's stars are the only ones in solid ink. The sky fills 7/8 of the chart.
+fn is_charted(tab: BrowserTab, constellation: Constellation) -> Bool {
+  constellation.positions().all(
+    star => is_inked(tab, css("#chart"), Point { x: 0.5, y: 0.5 } + star * (7.0 / 8.0 / 2000.0))
+  )
+}
+
+test "an empty chart says how to fill it, and what's named turns up there" {
+  tab = open_page(address: chart_address)
+  expect tab.has_text(css("section"), "None has a name yet.")
+  tab.click("Back to the tent")
+  next_frame()
+  draw(tab, kite)
+  find_it(tab)
+  name_it(tab, "Kite")
+  tab.click("Star chart 1")
+  expect tab.texts(css("h3")) == ["Kite"]
+    and not tab.has_text(css("section"), "None has a name yet.")
+}
+
+test "each constellation is on the chart where its stars are, and upright on its own plate" {
+  saved = atlas_of(["Pot", "Puss"])
+  tab = open_with(saved, chart_address)
+  expect tab.texts(css("h3")) == ["Pot", "Puss"]
+  expect tab.texts(css("li p")) == [
+    "12 stars, 95% alike. The brightest is Eshun.",
+    "14 stars, 94% alike. The brightest is Galorax.",
+  ]
+  for i, constellation in saved.constellations {
+    expect is_charted(tab, constellation)
+    to_figure = Fit.of(constellation.figure.corners, constellation.positions()).pose().inverse()
+    for star in constellation.positions() {
+      at = Point { x: 0.5, y: 0.5 } + to_figure.place(star) * (0.74 * 1.1 / 1000.0)
+      expect is_inked(tab, css("li:nth-child({i + 1}) canvas"), at)
+    }
+  }
+}
+
+test "on paper there's the chart and the plates, but no buttons" {
+  tab = open_with(atlas_of(["Pot"]), chart_address)
+  expect tab.is_visible("Print")
+  tab.set_printing(true)
+  expect tab.is_visible(css("#chart")) and tab.is_visible("Pot")
+  expect not tab.is_visible("Print") and not tab.is_visible(css("button"))
+}
+
+test "the chart can be saved as a picture" {
+  tab = open_page(address: chart_address)
+  tab.click("Save picture")
+
+  // The browser encodes it between real frames. A wait has none of those, but a screenshot has.
+  for _ in 0..100 {
+    if not tab.downloads().is_empty() { break }
+    tab.screenshot("saving")
+  }
+
+  [picture] = tab.downloads() else panic("one file was saved")
+  expect picture.name == "star-chart.png" and picture.body[1..4] == "PNG".bytes
+  expect picture.body.be32(16) == 2400
+}
+
+test "a damaged atlas is reported, and isn't shown" {
+  tab = open_page(address: chart_address)
+  expect not tab.is_visible(css(".alert"))
+  tab.store(:local, "atlas", `{"constellations":[{"name":"Odd","stars":[1,1]}]}`)
+  expect tab.has_text(css(".alert"), "couldn't be read") and tab.count(css("li")) == 0
+}
