@@ -3,7 +3,8 @@ import browser
 import math { pi, tau }
 import ../rules/artwork { Artwork }
 import ../rules/camera
-import ../rules/geometry { Point, Pose, polar }
+import ../rules/geometry { Circle, Point, Pose, polar }
+import ../rules/labels
 import ../rules/sky
 import ./engraving { Palette, Style }
 import ./night
@@ -17,6 +18,7 @@ const sharpness = 3.0
 
 const middle = Point { x: size / 2.0, y: size / 2.0 }
 const rim = 356.0
+const name_size = 14.0
 const to_chart = Pose { axis: Point { x: 0.35 }, origin: middle }
 
 const paper = "rgb({Palette.print.ground})"
@@ -32,8 +34,19 @@ pub fn paint(canvas: HTMLCanvasElement, named: [(Str, Artwork)]) {
   paint_dial(ink)
   style = Style { palette: :print, to_screen: to_chart }
   for (_, picture) in named { engraving.paint(ink, picture, style) }
-  for (name, picture) in named { engraving.paint_name(ink, name, picture, style) }
+  paint_names(ink, named, style)
   paint_margins(ink, named.size)
+}
+
+fn paint_names(ink: Pen, named: [(Str, Artwork)], style: Style) {
+  wanted = named.map(((name, picture)) => labels.Wanted {
+    size: Point { x: engraving.name_width(ink, name, name_size), y: name_size },
+    figure: picture.points_at(to_chart),
+  })
+
+  for i, at in labels.place(wanted, Circle { center: middle, radius: rim }) {
+    engraving.paint_name(ink, named[i].0, at, name_size, style)
+  }
 }
 
 // One constellation, close up and upright, among the stars that are round it.

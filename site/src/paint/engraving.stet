@@ -1,7 +1,7 @@
 // Paints a constellation as an old atlas would, either in light on the night or in ink on paper.
 import browser
 import ../rules/artwork { Artwork }
-import ../rules/geometry { Bounds, Point, Pose }
+import ../rules/geometry { Point, Pose }
 import ../rules/sky
 import ./night
 import ./pen { Pen, add_circle, add_path, stroke }
@@ -15,7 +15,7 @@ pub table Palette | figure: Str   | line: Str     | star: Str     | ground: Str 
 pub data Style { palette: Palette, to_screen: Pose, opacity: F64 = 1.0 }
 
 // Lines are thinner from far off.
-fn Style.weight(self) -> F64 { @to_screen.scale().sqrt().clamp(0.55, 1.5) }
+pub fn Style.weight(self) -> F64 { @to_screen.scale().sqrt().clamp(0.55, 1.5) }
 
 pub fn paint(ink: Pen, artwork: Artwork, style: Style) {
   paint_hatching(ink, artwork, style)
@@ -78,18 +78,21 @@ pub fn paint_stars(ink: Pen, artwork: Artwork, style: Style) {
   }
 }
 
-// A name is always level, and hangs below its figure however the sky is turned.
-pub fn paint_name(ink: Pen, name: Str, artwork: Artwork, style: Style) {
-  box = Bounds.around(
-    artwork.outline.flat_map(path => path.map(point => style.to_screen.place(point)))
-  )
-  size = 17.0 * style.weight()
-  ink.font = "italic {size}px {pen.typeface}"
+fn name_font(size: F64) -> Text { "italic {size}px {pen.typeface}" }
+
+pub fn name_width(ink: Pen, name: Str, size: F64) -> F64 {
+  ink.font = name_font(size)
+  ink.measure_text(name).width
+}
+
+// It has a margin in the color of the ground, so that it can be read over stars and lines.
+pub fn paint_name(ink: Pen, name: Str, middle: Point, size: F64, style: Style) {
+  ink.font = name_font(size)
   ink.text_align = :center
-  ink.text_baseline = :top
+  ink.text_baseline = :middle
   ink.line_width = size / 4.0
   ink.stroke_style = "rgb({style.palette.ground} / {0.7 * style.opacity})"
   ink.fill_style = "rgb({style.palette.star} / {style.opacity})"
-  ink.stroke_text(name, box.middle().x, box.high.y + size / 2.0)
-  ink.fill_text(name, box.middle().x, box.high.y + size / 2.0)
+  ink.stroke_text(name, middle.x, middle.y)
+  ink.fill_text(name, middle.x, middle.y)
 }

@@ -31,3 +31,7 @@ pub fn Artwork.new(figure: Figure, stars: [StarId]) -> Artwork {
     close_up: Camera.with_pose(warp.pose.inverse().then(close_up_pose)),
   }
 }
+
+pub fn Artwork.points_at(self, to_screen: Pose) -> List<Point> {
+  @outline.flat_map(path => path.map(point => to_screen.place(point)))
+}

@@ -79,6 +79,13 @@ pub fn Bounds.around(points: [Point]) -> Bounds {
 pub fn Bounds.middle(self) -> Point { @low.toward(@high, 0.5) }
 pub fn Bounds.longer_side(self) -> F64 { max(@high.x - @low.x, @high.y - @low.y) }
 
+pub fn Bounds.overlaps(self, other: Bounds) -> Bool {
+  @low.x < other.high.x
+    and other.low.x < @high.x
+    and @low.y < other.high.y
+    and other.low.y < @high.y
+}
+
 pub data Circle { center: Point, radius: F64 }
 
 // A circle that holds all the points, though it may not be the smallest.

@@ -5,7 +5,7 @@ import ../paint/engraving { Style }
 import ../paint/night
 import ../paint/pen { Pen }
 import ../rules/artwork
-import ../rules/geometry { Point, Pose }
+import ../rules/geometry { Bounds, Point, Pose }
 import ../rules/samples { Sample }
 import ../rules/sky
 import ../rules/warp { Warp }
@@ -36,7 +36,12 @@ fn paint_atlas(ink: Pen, to_screen: Pose, size: Point) {
     distance = to_screen.place(picture.circle.center).distance(size / 2.0)
     if distance > size.length() / 2.0 + picture.circle.radius * to_screen.scale() { continue }
     engraving.paint(ink, picture, style)
-    engraving.paint_name(ink, constellation.name, picture, style)
+
+    // A name is always level, and hangs below its figure however the sky is turned.
+    box = Bounds.around(picture.points_at(to_screen))
+    name_size = 19.0 * style.weight()
+    below = Point { x: box.middle().x, y: box.high.y + name_size }
+    engraving.paint_name(ink, constellation.name, below, name_size, style)
   }
 }
 
