@@ -60,6 +60,12 @@ pub fn back_to_drawing() {
   lookout.glide(@view_before, 900ms)
 }
 
+// Turns to a constellation that has been named. A drawing that's under way stays on the pane.
+pub fn visit(picture: Artwork) {
+  back_to_drawing()
+  lookout.glide(picture.close_up, swing_time)
+}
+
 pub fn set_name(typed: Str) { @typed_name = typed }
 
 pub fn keep() {

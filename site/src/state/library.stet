@@ -1,5 +1,6 @@
 // The atlas, which is kept in the browser and is the same in every tab.
 import storage
+import widgets/toasts
 import ../rules/artwork { Artwork }
 import ../rules/atlas { Atlas, Constellation, Name }
 
@@ -18,3 +19,21 @@ pub live entries = @current.constellations.map(constellation => Entry {
 
 // Returns false if one of its stars has been taken since it was found.
 pub fn add(constellation: Constellation) -> Bool { @saved.change(it => it.add(constellation)) }
+
+pub fn rename(constellation: Constellation, name: Name) {
+  @saved.change(it => it.rename(constellation.stars, name))
+}
+
+pub action let_go(constellation: Constellation) {
+  overlap if running
+
+  @saved.change(it => it.remove(constellation.stars))
+  wants_it_back =
+    await toasts.show_with_button("{constellation.name} has gone, and its stars are free.", "Undo")
+  if wants_it_back and not add(constellation) {
+    toasts.show(
+      "{constellation.name} can't come back, since some of its stars have been taken.",
+      kind: :warning,
+    )
+  }
+}

@@ -20,9 +20,10 @@ nav {
 
 .end { margin-inline-start: auto }
 
-canvas { display: block; width: 100%; aspect-ratio: 1; background: #fbf5e6 }
-
 #chart {
+  display: block;
+  width: 100%;
+  aspect-ratio: 1;
   position: sticky;
   top: 16px;
   box-shadow: 0 3px 18px rgb(60 40 10 / 0.28);
@@ -30,7 +31,6 @@ canvas { display: block; width: 100%; aspect-ratio: 1; background: #fbf5e6 }
 
 section { display: grid; gap: 14px }
 h2 { font-size: 1.6rem; font-style: italic; font-weight: 400 }
-h3 { font-size: 1.2rem; font-weight: 400; color: #8a3f1e; overflow-wrap: anywhere }
 
 ul {
   margin: 0;
@@ -41,18 +41,6 @@ ul {
   list-style: none;
   outline: none;
 }
-
-li {
-  margin: 0;
-  display: flex;
-  flex-direction: column;
-  border: 3px double #181e34;
-  background: #fbf5e6;
-  text-align: center;
-}
-
-.caption { padding: 8px 10px; border-top: 1px solid rgb(24 30 52 / 0.3) }
-.caption p { font-size: 0.85rem; line-height: 1.3; text-wrap: balance }
 
 @media screen and (width < 900px) {
   .atlas { padding-inline: 10px; display: block }
@@ -68,10 +56,9 @@ li {
 /* The chart has the first sheet to itself, and the plates follow in rows of three. */
 @media print {
   .atlas { min-height: 0; padding: 0; display: block; background: none }
-  nav, section:not(:has(li)) { display: none }
+  nav, section.unfilled { display: none }
   #chart { position: static; width: auto; max-width: 100%; max-height: 98vh; margin-inline: auto; box-shadow: none }
   section { display: block; break-before: page }
   h2 { margin-bottom: 12px }
   ul { grid-template-columns: repeat(3, 1fr); gap: 12px }
-  li { break-inside: avoid }
 }

@@ -2,7 +2,8 @@
 import browser
 import icons { Icon }
 import ../paint/chart
-import ../state/library { Entry }
+import ../state/library
+import ./plate { Plate }
 
 action save_picture() {
   skip if running
@@ -24,7 +25,7 @@ pub view AtlasScreen() {
       <button class="primary" on.click={Window.print()}><Icon name={icons.printer}/>"Print"</button>
     </nav>
     <Chart/>
-    <section>
+    <section class.unfilled={library.count == 0}>
       <h2>"The constellations"</h2>
       if library.is_unreadable {
         <p class="alert warning">
@@ -57,18 +58,4 @@ view Chart() {
     role="img"
     aria-label="A chart of the whole sky, with {library.count.with_noun("constellation", "constellations")}"
   ></canvas>
-}
-
-view Plate(entry: Entry) {
-  <li>
-    <canvas
-      role="img"
-      aria-label="{entry.constellation.name}, drawn over its stars"
-      on.mount={chart.paint_plate(element, entry.artwork)}
-    ></canvas>
-    <div class="caption">
-      <h3>{entry.constellation.name}</h3>
-      <p>{entry.constellation.as_match().description()}</p>
-    </div>
-  </li>
 }

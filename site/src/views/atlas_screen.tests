@@ -1,8 +1,12 @@
-import test_tabs { BrowserTab, css }
+import json
+import test_tabs { BrowserTab, css, wait }
 import ../rules/atlas { Constellation }
 import ../rules/fit { Fit }
 import ../rules/geometry { Point }
-import ../steps { atlas_of, draw, find_it, kite, name_it, next_frame, open_page, open_with }
+import ../steps {
+  advice, atlas_of, close_up, draw, find_it, is_lit, kite, name_it, next_frame, open_page,
+  open_with, saved_names,
+}
 
 with test_tabs
 
@@ -81,4 +85,51 @@ test "a damaged atlas is reported, and isn't shown" {
   expect not tab.is_visible(css(".alert"))
   tab.store(:local, "atlas", `{"constellations":[{"name":"Odd","stars":[1,1]}]}`)
   expect tab.has_text(css(".alert"), "couldn't be read") and tab.count(css("li")) == 0
+}
+
+test "renaming refuses a blank name, and Cancel keeps the old one" {
+  tab = open_with(atlas_of(["Pot", "Puss"]), chart_address)
+  tab.click("Rename Puss")
+  tab.type("New name", " ")
+  expect tab.is_disabled("Rename")
+  tab.click("Cancel")
+  tab.click("Rename Puss")
+  expect tab.value("New name") == "Puss"
+  tab.type("New name", "Biscuit")
+  tab.press("enter")
+  expect tab.texts(css("h3")) == ["Pot", "Biscuit"] and saved_names(tab) == ["Pot", "Biscuit"]
+}
+
+test "letting one go rubs it off the chart, and Undo brings it back" {
+  saved = atlas_of(["Pot", "Puss"])
+  tab = open_with(saved, chart_address)
+  tab.click("Let Pot go")
+  expect saved_names(tab) == ["Puss"]
+  expect saved.constellations.map(it => is_charted(tab, it)) == [false, true]
+  tab.click("Undo")
+  expect tab.texts(css("h3")) == ["Puss", "Pot"]
+    and saved.constellations.all(it => is_charted(tab, it))
+}
+
+test "Undo can't bring back a constellation whose stars have been taken since" {
+  tab = open_with(atlas_of(["Pot"]), chart_address)
+  tab.click("Let Pot go")
+  tab.store(:local, "atlas", json.encode(atlas_of(["Kettle"])))
+  tab.click("Undo")
+  expect tab.is_visible("Pot can't come back, since some of its stars have been taken.")
+  expect saved_names(tab) == ["Kettle"]
+}
+
+test "a plate leads to its constellation in the sky, even from the middle of a search" {
+  saved = atlas_of(["Pot", "Puss"])
+  tab = open_with(saved, "/")
+  draw(tab, kite)
+  tab.click("Find it in the stars")
+  tab.click("Star chart 2")
+  tab.click("See Puss in the sky")
+  wait(8s)
+  expect advice(tab).starts_with("4 corners")
+  tab.click("Rub it out")
+  next_frame()
+  expect close_up(saved.constellations[1]).all(star => is_lit(tab, star))
 }
