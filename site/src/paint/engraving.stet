@@ -29,7 +29,7 @@ fn add_paths(ink: Pen, paths: [List<Point>], to_screen: Pose) {
 }
 
 pub fn paint_hatching(ink: Pen, artwork: Artwork, style: Style) {
-  width = min(style.to_screen.scale() * 0.6, 1.0)
+  width = (style.to_screen.scale() * 0.7).clamp(0.4, 1.0)
   for (paths, strength) in [(artwork.hatching.tone, 0.24), (artwork.hatching.shade, 0.5)] {
     ink.begin_path()
     add_paths(ink, paths, style.to_screen)

@@ -65,19 +65,6 @@ fn flooded(walls: Mask) -> Mask {
   reached
 }
 
-// The cells that the figure encloses, leaving a little clear on each side of its ink.
-fn enclosed(figure: Figure) -> Mask {
-  ink = inked(figure)
-  outside = flooded(ink.grown(seal)).grown(seal)
-  Mask.of((x, y) => not ink.touches(x, y) and not outside.touches(x, y))
-}
-
-// The cells of the body that are within `depth` of an edge below them and to the right.
-fn shadow(body: Mask, depth: Int) -> Mask {
-  steps = List.filled_by(depth, i => i + 1)
-  Mask.of((x, y) => body.has(x, y) and steps.any(step => not body.has(x + step, y + step)))
-}
-
 // Rules parallel lines over the mask, `gap` cells apart, that drop by `slope` at each step right.
 fn ruled(mask: Mask, slope: Int, gap: Int) -> List<List<Point>> {
   var lines = List<List<Point>>()
@@ -100,9 +87,19 @@ fn ruled(mask: Mask, slope: Int, gap: Int) -> List<List<Point>> {
 pub data Hatching { tone: List<List<Point>>, shade: List<List<Point>> }
 
 pub fn hatch(figure: Figure) -> Hatching {
-  body = enclosed(figure)
+  ink = inked(figure)
+  outside = flooded(ink.grown(seal)).grown(seal + 1)
+
+  // The lines stop a little short of the ink. Shadows follow the silhouette, so an eye casts none.
+  body = Mask.of((x, y) => not ink.touches(x, y) and not outside.has(x, y))
   Hatching {
     tone: ruled(body, 0, 2),
-    shade: ruled(shadow(body, 9), -1, 3) + ruled(shadow(body, 4), 1, 3),
+    shade: ruled(shadow(body, outside, 11), -1, 3) + ruled(shadow(body, outside, 5), 1, 3),
   }
+}
+
+// The cells of the body that have the outside within `depth` of them, down and to the right.
+fn shadow(body: Mask, outside: Mask, depth: Int) -> Mask {
+  steps = List.filled_by(depth, i => i + 1)
+  Mask.of((x, y) => body.has(x, y) and steps.any(step => outside.has(x + step, y + step)))
 }

@@ -20,3 +20,8 @@ test "strokes that only enclose something together are hatched too" {
   halves = [path([(0, 0), (100, 0), (100, 100)]), path([(100, 100), (0, 100), (0, 0)])]
   expect hatch(figure_of(halves)).tone.size > 55
 }
+
+test "an eye casts no shadow" {
+  face = [path([(0, 0), (100, 0), (100, 100), (0, 100), (0, 0)]), path([(50, 50)])]
+  expect ends(hatch(figure_of(face)).shade).all(point => point.length() > 300.0)
+}
