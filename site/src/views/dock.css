@@ -34,5 +34,5 @@ input { width: 0 }
   .dock { padding: 10px; gap: 6px }
   p { font-size: 0.95rem }
   .buttons { flex-wrap: wrap }
-  .samples { flex-basis: 100% }
+  .samples, button.wide { flex-basis: 100% }
 }

@@ -65,3 +65,11 @@
   .child, .lantern { display: none }
   .tent::after { opacity: 0.5 }
 }
+
+/* In a tall window a figure needs the whole width, so only the top of the doorway shows. */
+@media (aspect-ratio < 1.1) {
+  .flap { width: 32vw; height: 30% }
+  .flap.left { left: -5vw }
+  .flap.right { right: -5vw }
+  .patch, .patch + .stitches { display: none }
+}
