@@ -1,4 +1,4 @@
-import test_tabs { wait }
+import test_tabs { becomes_true, css, wait }
 import ./rules/atlas { Atlas }
 import ./rules/geometry { Point }
 import ./rules/sky
@@ -116,4 +116,53 @@ test "the drawing can't be changed while it's being looked for" {
   tab.press("ctrl+z")
   tab.click("Stop")
   expect advice(tab) == "4 corners, and each will need a star."
+}
+
+test "undo in the middle of a stroke takes back only that stroke" {
+  tab = open_page()
+  draw(tab, kite)
+  tab.point_at(night, 400.0, 200.0)
+  tab.pointer_down()
+  tab.point_at(night, 420.0, 500.0)
+  tab.press("ctrl+z")
+  tab.point_at(night, 480.0, 550.0)
+  tab.pointer_up()
+  expect advice(tab) == "4 corners, and each will need a star."
+}
+
+test "the wheel zooms about the pointer, and the arrow keys move the sky" {
+  tab = open_page()
+  tab.press_in(night, "left")
+  next_frame()
+  moved = landmarks().map(at => at + Point { x: 128.0 })
+  expect moved.all(at => is_lit(tab, at))
+  tab.scroll_by(night, 0.0, 200.0)
+  next_frame()
+  expect not moved.all(at => is_lit(tab, at))
+  tab.scroll_by(night, 0.0, -200.0)
+  next_frame()
+  expect moved.all(at => is_lit(tab, at))
+}
+
+test "with reduced motion, a find is whole as soon as it's shown" {
+  tab = open_page()
+  tab.set_reduced_motion(true)
+  draw(tab, kite)
+  tab.click("Find it in the stars")
+  expect becomes_true(30s, () => not advice(tab).starts_with("Trying"))
+  next_frame()
+  expect advice(tab).starts_with("Found!") and close_up(kite_in(Atlas())).all(at => is_lit(tab, at))
+}
+
+test "both screens fit a small phone" {
+  tab = open_page()
+  tab.resize(340, 640)
+  expect not tab.overflows_horizontally(css(".dock"))
+  tab.click("Star chart")
+  expect not tab.overflows_horizontally(css("html"))
+}
+
+test "nothing that's done at random breaks the page" {
+  set_time_limit(120s)
+  open_page().run_random_steps(40)
 }

@@ -1,7 +1,10 @@
-import test_tabs { becomes_true, wait }
-import ../rules/atlas { Atlas }
+import test_tabs { becomes_true, css, wait }
+import ../rules/atlas { Atlas, Constellation }
+import ../rules/helpers { figure_of, path }
+import ../rules/matches { Match }
+import ../rules/sky { StarId }
 import ../steps {
-  advice, draw, find_it, kite, kite_in, name_it, open_page, saved_atlas, saved_names,
+  advice, draw, find_it, kite, kite_in, name_it, open_page, open_with, saved_atlas, saved_names,
 }
 
 with test_tabs
@@ -62,4 +65,42 @@ test "when two tabs find the same stars, the second to name them has to look aga
   expect becomes_true(30s, () => advice(late).starts_with("Found!"))
   late.click("Name it")
   expect saved_names(early) == ["Early", "Late"]
+}
+
+test "a double click on Find, or on Name it, doesn't press what takes the button's place" {
+  tab = open_page()
+  draw(tab, kite)
+  find = tab.bounding_box("Find it in the stars")
+  tab.point_at("Find it in the stars", find.width - 20.0, 15.0)
+  tab.double_click("Find it in the stars")
+  expect becomes_true(30s, () => advice(tab).starts_with("Found!"))
+  tab.type("Its name", "Kite")
+  tab.double_click("Name it")
+  expect saved_names(tab) == ["Kite"] and advice(tab).starts_with("Draw anything")
+}
+
+test "if the browser can't save a constellation, the page says so, and shows it for now" {
+  tab = open_page()
+  draw(tab, kite)
+  find_it(tab)
+  tab.set_storage_full(true)
+  name_it(tab, "Kite")
+  expect tab.has_text(css("body"), "couldn't be saved on this device")
+  expect tab.is_visible("Star chart 1") and saved_names(tab) == []
+}
+
+test "when nearly every star is taken, the page says so and gives back the drawing" {
+  set_time_limit(120s)
+  dots = figure_of(List.filled_by(14, i => path([(i % 4, i / 4)])))
+  var full = Atlas()
+  for first in 0..sky.star_count - 14 by 14 {
+    stars = List.filled_by(14, i => StarId(first + i))
+    expect full.add(Constellation("Dots", dots, Match(dots.corners, stars)))
+  }
+
+  tab = open_with(full, "/")
+  tab.click("Cat")
+  tab.click("Find it in the stars")
+  expect becomes_true(30s, () => advice(tab).starts_with("14 corners"))
+  expect tab.has_text(css(".toast"), "Too few stars are left")
 }

@@ -62,7 +62,7 @@ fn full_size(idea: Sample) -> List<List<Point>> {
 }
 
 pub fn take_back() {
-  drop_stroke()
+  if not @wet.is_empty() { return drop_stroke() }
   show_all()
   @history.undo(edit @strokes)
 }
