@@ -47,6 +47,10 @@ pub fn Search.is_over(self) -> Bool { @swept >= sweep.size }
 // Does the part of the search that begins from the next `count` stars. However the search is cut
 // into parts, it finds the same match.
 pub fn Search.advance(edit self, count: Size) {
+  // It goes on looking for the same figure among the same stars, and forgets no match.
+  claim identical(@corners, old @corners) and identical(@free, old @free)
+  claim every entry in old @contest.entries { @contest.entries.has(entry) }
+
   for _ in 0..count {
     if @is_over() { return }
     @try_from(sweep[@swept])
