@@ -32,6 +32,9 @@ pub fn Artwork.new(figure: Figure, stars: [StarId]) -> Artwork {
   }
 }
 
+// The close-up from further back, which shows the constellation among its neighbors.
+pub fn Artwork.wide_view(self) -> Camera { Camera { ..@close_up, span: @close_up.span * 2.0 } }
+
 pub fn Artwork.points_at(self, to_screen: Pose) -> List<Point> {
   @outline.flat_map(path => path.map(point => to_screen.place(point)))
 }

@@ -12,7 +12,6 @@ import ./lookout
 import ./motion
 import ./sketch
 
-// The search could go faster, but at a star a millisecond there's time to watch it.
 const max_stars_a_frame = 100
 const trail_length = 22
 const swing_time = 1900ms
@@ -80,10 +79,7 @@ pub fn keep() {
   @phase = :drawing
   sketch.start_afresh()
   toasts.show("{name} is on your star chart.", kind: :success)
-
-  // Stepping back shows it among its neighbors.
-  close_up = find.artwork.close_up
-  lookout.glide(Camera { ..close_up, span: close_up.span * 2.3 }, 1200ms)
+  lookout.glide(find.artwork.wide_view(), 1200ms)
 }
 
 action look_for(tracing: Tracing) {
@@ -115,6 +111,7 @@ fn show(find: Find) {
   await motion.play(1300ms, share => @showing.bent = motion.eased(share))
 }
 
+// The search could go faster, but at a star a millisecond there's time to watch it.
 fn sweep(edit seeker: Search, tracing: Tracing) {
   var progress = Progress { tracing }
   @phase = :searching(progress)

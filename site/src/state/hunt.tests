@@ -4,7 +4,8 @@ import ../rules/helpers { figure_of, path }
 import ../rules/matches { Match }
 import ../rules/sky { StarId }
 import ../steps {
-  advice, draw, find_it, kite, kite_in, name_it, open_page, open_with, saved_atlas, saved_names,
+  advice, close_up, draw, is_lit, middle, find_it, kite, kite_in, name_it, open_page, open_with,
+  saved_atlas, saved_names,
 }
 
 with test_tabs
@@ -21,6 +22,7 @@ test "the same drawing gets other stars the second time, and both outlast a relo
   tab.reload()
   tab.set_frame_rate(5)
   wait(1s)
+  expect close_up(kite_in(Atlas())).all(star => is_lit(tab, middle.toward(star, 0.5)))
   draw(tab, kite)
   find_it(tab)
   name_it(tab, "Kite")
