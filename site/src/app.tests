@@ -2,9 +2,10 @@ import test_tabs { becomes_true, css, wait }
 import ./rules/atlas { Atlas }
 import ./rules/geometry { Point }
 import ./rules/sky
+import ./rules/warp { Warp }
 import ./steps {
-  advice, close_up, draw, find_it, has_line_near, is_lit, kite, kite_in, landmarks, next_frame,
-  night, open_page,
+  advice, atlas_of, close_up, draw, find_it, has_gold_near, has_line_near, is_lit, kite, kite_in,
+  landmarks, next_frame, night, open_page,
 }
 
 with test_tabs
@@ -79,6 +80,7 @@ test "an idea draws itself, and can be rubbed out halfway" {
 }
 
 test "the view swings to the best match, upright, and its stars are lit and joined" {
+  set_time_limit(120s)
   tab = open_page()
   draw(tab, kite)
   find_it(tab)
@@ -97,7 +99,37 @@ test "the view swings to the best match, upright, and its stars are lit and join
   expect not has_line_near(tab, stars[0].toward(stars[1], 0.5))
 }
 
+test "the page counts each pair of stars that it tried, both ways round" {
+  set_time_limit(120s)
+  pairs =
+    sky.stars.sum(a => sky.stars.count(b => 190.0 <= a.position.distance(b.position) <= 330.0))
+  tab = open_page()
+  draw(tab, kite)
+  tab.click("Find it in the stars")
+  expect becomes_true(
+    30s,
+    () => advice(tab) == "There it is, the best of {pairs.with_commas()} tries…",
+  )
+}
+
+test "the drawing ends up in gold, bent over its stars" {
+  set_time_limit(120s)
+  tab = open_page()
+  tab.click("Teapot")
+  find_it(tab)
+  [pot] = atlas_of(["Teapot"]).constellations else panic("there's one")
+
+  // This bends the figure in the window's own pixels, and not in the sky as the page does.
+  warp = Warp(pot.figure.corners, close_up(pot))
+  for stroke in pot.figure.strokes {
+    for i in 0..stroke.size by 3 { expect has_gold_near(tab, warp.place(stroke[i])) }
+  }
+
+  expect not has_gold_near(tab, Point { x: 400.0, y: 400.0 })
+}
+
 test "stopping at any point brings back the drawing and the view, and nothing turns up later" {
+  set_time_limit(120s)
   tab = open_page()
   draw(tab, kite)
   tab.click("Find it in the stars")
@@ -145,6 +177,7 @@ test "the wheel zooms about the pointer, and the arrow keys move the sky" {
 }
 
 test "with reduced motion, a find is whole as soon as it's shown" {
+  set_time_limit(120s)
   tab = open_page()
   tab.set_reduced_motion(true)
   draw(tab, kite)

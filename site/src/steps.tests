@@ -49,6 +49,13 @@ pub fn has_line_near(tab: BrowserTab, at: Point) -> Bool {
   })
 }
 
+// Where a star or a line lies over the gold, it's paler, but still has plenty of red.
+pub fn has_gold_near(tab: BrowserTab, at: Point) -> Bool {
+  [Point {}, Point { x: 1.0 }, Point { y: 1.0 }].any(
+    shift => tab.color_at(night, at.x + shift.x, at.y + shift.y).r > 180
+  )
+}
+
 // The middle of the pane, in a window of 1280 by 800.
 pub const middle = Point { x: 640.0, y: 325.0 }
 

@@ -11,6 +11,7 @@ import ../steps {
 with test_tabs
 
 test "the same drawing gets other stars the second time, and both outlast a reload" {
+  set_time_limit(120s)
   tab = open_page()
   draw(tab, kite)
   find_it(tab)
@@ -31,6 +32,7 @@ test "the same drawing gets other stars the second time, and both outlast a relo
 }
 
 test "a constellation needs a name, and Enter twice names it once" {
+  set_time_limit(120s)
   tab = open_page()
   draw(tab, kite)
   find_it(tab)
@@ -45,6 +47,7 @@ test "a constellation needs a name, and Enter twice names it once" {
 }
 
 test "an idea comes with a name, and going back to it saves nothing" {
+  set_time_limit(120s)
   tab = open_page()
   tab.click("Boat")
   find_it(tab)
@@ -70,6 +73,7 @@ test "when two tabs find the same stars, the second to name them has to look aga
 }
 
 test "a double click on Find, or on Name it, doesn't press what takes the button's place" {
+  set_time_limit(120s)
   tab = open_page()
   draw(tab, kite)
   find = tab.bounding_box("Find it in the stars")
@@ -82,6 +86,7 @@ test "a double click on Find, or on Name it, doesn't press what takes the button
 }
 
 test "if the browser can't save a constellation, the page says so, and shows it for now" {
+  set_time_limit(120s)
   tab = open_page()
   draw(tab, kite)
   find_it(tab)

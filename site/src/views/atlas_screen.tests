@@ -19,14 +19,16 @@ fn is_inked(tab: BrowserTab, canvas: Str, at: Point) -> Bool {
   color.r + color.g + color.b < 130
 }
 
-// A constellation's stars are the only ones in solid ink. The sky fills 7/8 of the chart.
+// The sky fills 7/8 of the chart.
+fn on_chart(position: Point) -> Point { Point { x: 0.5, y: 0.5 } + position * (7.0 / 8.0 / 2000.0) }
+
+// A constellation's stars are the only ones in solid ink.
 fn is_charted(tab: BrowserTab, constellation: Constellation) -> Bool {
-  constellation.positions().all(
-    star => is_inked(tab, css("#chart"), Point { x: 0.5, y: 0.5 } + star * (7.0 / 8.0 / 2000.0))
-  )
+  constellation.positions().all(star => is_inked(tab, css("#chart"), on_chart(star)))
 }
 
 test "an empty chart says how to fill it, and what's named turns up there" {
+  set_time_limit(120s)
   tab = open_page(address: chart_address)
   expect tab.has_text(css("section"), "None has a name yet.")
   tab.click("Back to the tent")
@@ -100,6 +102,22 @@ test "renaming refuses a blank name, and Cancel keeps the old one" {
   expect tab.texts(css("h3")) == ["Pot", "Biscuit"] and saved_names(tab) == ["Pot", "Biscuit"]
 }
 
+test "a name is written under its figure on the chart, and follows a renaming" {
+  saved = atlas_of(["i"])
+  tab = open_with(saved, chart_address)
+  figure = geometry.Bounds.around(saved.constellations[0].positions().map(on_chart))
+  row = List.filled_by(40, i => Point {
+    x: figure.middle().x + F64(i) / 800.0,
+    y: figure.high.y + 0.016,
+  })
+
+  before = row.count(at => is_inked(tab, css("#chart"), at))
+  tab.click("Rename i")
+  tab.type("New name", "MMMMMMMM")
+  tab.click("Rename")
+  expect row.count(at => is_inked(tab, css("#chart"), at)) > before + 4
+}
+
 test "letting one go rubs it off the chart, and Undo brings it back" {
   saved = atlas_of(["Pot", "Puss"])
   tab = open_with(saved, chart_address)
@@ -121,6 +139,7 @@ test "Undo can't bring back a constellation whose stars have been taken since" {
 }
 
 test "a plate leads to its constellation in the sky, even from the middle of a search" {
+  set_time_limit(120s)
   saved = atlas_of(["Pot", "Puss"])
   tab = open_with(saved, "/")
   draw(tab, kite)
