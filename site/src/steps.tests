@@ -1,6 +1,6 @@
 // What the page tests do, and how they read the canvas.
 import json
-import test_tabs { BrowserTab, becomes_true, css, open_blank_tab, open_tab, wait }
+import test_tabs { BrowserTab, TestColor, becomes_true, css, open_blank_tab, open_tab, wait }
 import ./rules/atlas { Atlas, Constellation, Name }
 import ./rules/figure { Figure }
 import ./rules/fit { Fit }
@@ -42,18 +42,19 @@ pub fn is_lit(tab: BrowserTab, at: Point) -> Bool {
 }
 
 // A thin line may fall between two pixels.
-pub fn has_line_near(tab: BrowserTab, at: Point) -> Bool {
-  [-1.0, 0.0, 1.0].any(shift => {
-    color = tab.color_at(night, at.x + shift, at.y)
-    color.r + color.g + color.b > 420
-  })
+fn colors_near(tab: BrowserTab, at: Point) -> List<TestColor> {
+  [(0, 0), (1, 0), (0, 1), (-1, 0), (0, -1)].map(
+    ((x, y)) => tab.color_at(night, at.x + F64(x), at.y + F64(y))
+  )
 }
 
-// Where a star or a line lies over the gold, it's paler, but still has plenty of red.
+// The lines between stars are pale blue, and the drawing is gold.
+pub fn has_line_near(tab: BrowserTab, at: Point) -> Bool {
+  colors_near(tab, at).any(color => color.b > 150)
+}
+
 pub fn has_gold_near(tab: BrowserTab, at: Point) -> Bool {
-  [Point {}, Point { x: 1.0 }, Point { y: 1.0 }].any(
-    shift => tab.color_at(night, at.x + shift.x, at.y + shift.y).r > 180
-  )
+  colors_near(tab, at).any(color => color.r > 180)
 }
 
 // The middle of the pane, in a window of 1280 by 800.
@@ -80,7 +81,7 @@ pub fn kite_in(atlas: Atlas) -> Constellation {
   Constellation("Kite", figure, best_match(figure, atlas))
 }
 
-fn best_match(figure: Figure, atlas: Atlas) -> Match {
+pub fn best_match(figure: Figure, atlas: Atlas) -> Match {
   leader_of(Search(figure, atlas.taken(), atlas.constellations.map(it => it.circle())))
 }
 

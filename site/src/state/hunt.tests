@@ -1,11 +1,13 @@
 import test_tabs { becomes_true, css, wait }
 import ../rules/atlas { Atlas, Constellation }
-import ../rules/helpers { figure_of, path }
+import ../rules/helpers { figure_of, leader_of, path }
 import ../rules/matches { Match }
+import ../rules/samples { Sample }
+import ../rules/search { Search }
 import ../rules/sky { StarId }
 import ../steps {
-  advice, close_up, draw, is_lit, middle, find_it, kite, kite_in, name_it, open_page, open_with,
-  saved_atlas, saved_names,
+  advice, atlas_of, best_match, close_up, draw, is_lit, middle, find_it, kite, kite_in, name_it,
+  open_page, open_with, saved_atlas, saved_names,
 }
 
 with test_tabs
@@ -29,6 +31,19 @@ test "the same drawing gets other stars the second time, and both outlast a relo
   name_it(tab, "Kite")
   [first, second] = saved_atlas(tab).constellations else panic("two were named")
   expect second == kite_in(after_one) and not second.stars.any(star => first.stars.has(star))
+}
+
+test "a new figure keeps clear of the others, though its best stars are among them" {
+  set_time_limit(120s)
+  saved = atlas_of(["A", "B", "C", "D", "E", "F", "G", "H", "I", "J"])
+  pot = figure_of(Sample.teapot.strokes())
+  clear = best_match(pot, saved)
+  expect clear != leader_of(Search(pot, saved.taken(), []))
+  tab = open_with(saved, "/")
+  tab.click("Teapot")
+  find_it(tab)
+  tab.click("Name it")
+  expect saved_atlas(tab).constellations[10].stars == clear.stars
 }
 
 test "a constellation needs a name, and Enter twice names it once" {

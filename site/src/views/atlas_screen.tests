@@ -103,9 +103,9 @@ test "renaming refuses a blank name, and Cancel keeps the old one" {
 }
 
 test "a name is written under its figure on the chart, and follows a renaming" {
-  saved = atlas_of(["i"])
+  saved = atlas_of(["o", "i"])
   tab = open_with(saved, chart_address)
-  figure = geometry.Bounds.around(saved.constellations[0].positions().map(on_chart))
+  figure = geometry.Bounds.around(saved.constellations[1].positions().map(on_chart))
   row = List.filled_by(40, i => Point {
     x: figure.middle().x + F64(i) / 800.0,
     y: figure.high.y + 0.016,
