@@ -6,6 +6,7 @@
   <title>Find It in the Stars</title>
   <meta name="description" content="Draw any little figure, and find the stars that make it best.">
   <meta name="theme-color" content="#080d26">
+  <link rel="icon" href="/icon.svg">
   %SCRIPTS%
   %STYLES%
 </head>
