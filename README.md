@@ -37,10 +37,10 @@ It's also proved that a search never uses a star that it was told is taken, that
 constellation exactly when one of its stars is taken, and that renaming or removing one leaves the
 rest alone.
 
-Everything else is only tested. That includes picking the corners, measuring how close a fit is,
-the bending, and all that the page shows and does. How the chart falls on sheets of paper isn't
-tested. Browsers have no lock on their storage, so if two tabs save within a few milliseconds, one
-change may be lost.
+The rest is only tested. That includes picking the corners, measuring how close a fit is, the
+bending, and what the page shows and does. No test covers how the chart falls on sheets of paper, or
+the pen running dry after 3,000 points. Browsers have no lock on their storage, so if two tabs save
+within a few milliseconds, one change may be lost.
 
 ## What the brief left open
 
