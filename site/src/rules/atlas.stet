@@ -3,7 +3,7 @@ import json { Json }
 import unicode
 import ./figure { Figure }
 import ./geometry { Circle, Point }
-import ./matches { Match, are_different }
+import ./matches { Match, are_different, likeness_of }
 import ./sky { StarId }
 
 pub const longest_name = 40
@@ -33,7 +33,12 @@ pub fn Constellation.new(name: Name, figure: Figure, found: Match) -> Constellat
 
 pub fn Constellation.positions(self) -> List<Point> { @stars.map(sky.position) }
 pub fn Constellation.circle(self) -> Circle { Circle.around(@positions()) }
-pub fn Constellation.as_match(self) -> Match { Match(@figure.corners, @stars) }
+
+pub fn Constellation.as_match(self) -> Match {
+  claim result.stars == @stars and result.likeness == likeness_of(@figure.corners, @stars)
+
+  Match(@figure.corners, @stars)
+}
 
 pub type Atlas { pub readonly constellations: List<Constellation> = [] }
   // No star belongs to two constellations.

@@ -15,6 +15,13 @@ pub fn are_different(stars: [StarId]) -> Bool {
   true
 }
 
+// How alike these stars are to these corners, when each is paired with its own.
+pub spec fn likeness_of(corners: [Point], stars: [StarId]) -> Int {
+  require stars.size == corners.size
+
+  Fit.of(corners, stars.map(sky.position)).likeness()
+}
+
 // The stars are in the order of their corners.
 pub type Match {
   pub readonly stars: List<StarId>,
@@ -26,7 +33,7 @@ pub type Match {
 
 pub fn Match.new(corners: [Point], stars: [StarId]) -> Match {
   proved require stars.size == corners.size and are_different(stars)
-  claim result.stars == stars
+  claim result.stars == stars and result.likeness == likeness_of(corners, stars)
 
   likeness = Fit.of(corners, stars.map(sky.position)).likeness()
   Match { stars: stars.list(), likeness, brightness: stars.sum(sky.brightness) }

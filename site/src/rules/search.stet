@@ -5,7 +5,7 @@ import ./figure { Figure }
 import ./fit { Fit }
 import ./free_stars { FreeStars }
 import ./geometry { Circle, Point, Pose }
-import ./matches { Contest, Match, are_different }
+import ./matches { Contest, Match, are_different, likeness_of }
 import ./sky { StarId }
 
 // How wide a constellation may be, in a sky that's 2000 across.
@@ -35,6 +35,8 @@ pub type Search {
   claim every entry in @contest.entries {
     entry.stars.size == @corners.size and every star in entry.stars { not @free.taken.has(star) }
   }
+  // The contest is decided by how alike each match's own stars are to this figure.
+  claim every entry in @contest.entries { entry.likeness == likeness_of(@corners, entry.stars) }
 
 pub fn Search.new(figure: Figure, take taken: Set<StarId>, take avoided: List<Circle>) -> Search {
   claim result.corners == figure.corners and identical(result.free.taken, old taken)
