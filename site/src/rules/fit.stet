@@ -1,6 +1,8 @@
 // Measures how nearly some stars have the shape of some corners, by least squares.
 import ./geometry { Point, Pose }
 
+part proofs/fit
+
 // Running totals over pairs of a corner and its star. They're all that least squares needs, so a
 // search can add one pair at a time.
 pub type Fit {
@@ -11,16 +13,40 @@ pub type Fit {
   star_squares: F64 = 0.0,
   dots: F64 = 0.0,
   crosses: F64 = 0.0,
+  // The sum of the squares of the distances that are left, once the stars have been laid over the
+  // corners as well as they can be.
+  error: F64 = 0.0,
 }
+  claim not (@error < 0.0)
 
 pub fn Fit.new() -> Fit { Fit {} }
 
 pub fn Fit.of(corners: [Point], stars: [Point]) -> Fit {
   require corners.size == stars.size
+  claim identical(result, first_pairs(corners, stars, corners.size))
 
   var fit = Fit {}
-  for i, corner in corners { fit.add(corner, stars[i]) }
+  for i, corner in corners {
+    invariant identical(fit, first_pairs(corners, stars, i))
+
+    fit.add(corner, stars[i])
+  }
+
   fit
+}
+
+// The fit of the first `count` corners to their stars.
+pub spec fn first_pairs(corners: [Point], stars: [Point], count: Int) -> Fit {
+  require 0 <= count <= corners.size, count <= stars.size
+
+  if count == 0 { return Fit {} }
+  first_pairs(corners, stars, count - 1).plus(corners[count - 1], stars[count - 1])
+}
+
+fn Fit.plus(self, corner: Point, star: Point) -> Fit {
+  var next = copy self
+  next.add(corner, star)
+  next
 }
 
 pub fn Fit.add(edit self, corner: Point, star: Point) {
@@ -31,6 +57,10 @@ pub fn Fit.add(edit self, corner: Point, star: Point) {
   @star_squares += star.dot(star)
   @dots += corner.dot(star)
   @crosses += corner.cross(star)
+
+  // In exact arithmetic another pair never lessens the error. The search relies on that, so
+  // rounding isn't allowed to either.
+  if @count > 1.0 { @error = max(@error, @least_squares()) }
 }
 
 // The sum of the squares of the corners' distances from their middle.
@@ -51,23 +81,33 @@ pub fn Fit.pose(self) -> Pose {
   Pose.pinning(@corner_sum / @count, @star_sum / @count, @agreement() / @corner_spread())
 }
 
-// The sum of the squares of the distances that are left, once the stars have been laid over the
-// corners as well as they can be. Adding a pair never makes it smaller.
-pub fn Fit.error(self) -> F64 {
+fn Fit.least_squares(self) -> F64 {
   agreement = @agreement()
-  max(@corner_spread() - agreement.dot(agreement) / @star_spread(), 0.0)
+  @corner_spread() - agreement.dot(agreement) / @star_spread()
 }
 
 // At 95, a star typically misses its corner by 5% of a corner's typical distance from the middle.
 // A percent is about the width of the pen, so fits that round to the same one are equally close.
 pub type Likeness = Int where 0 <= it <= 100
 
-pub fn Fit.likeness(self) -> Likeness {
-  (100.0 * (1.0 - (@error() / @corner_spread()).sqrt())).round().to_int_clamped(0, 100)
+pub fn Fit.likeness(self) -> Likeness { @best_likeness(@corner_spread()) }
+
+// The best that these pairs can lead to, if all the figure's corners have this spread.
+pub fn Fit.best_likeness(self, whole_spread: F64) -> Likeness { percent(@error, whole_spread) }
+
+// The extra half rounds it to the nearest.
+fn percent(error: F64, spread: F64) -> Likeness {
+  (100.5 - 100.0 * (error / spread).sqrt()).to_int_clamped(0, 100)
 }
 
-// The greatest error that still rounds to this likeness, for corners that have this spread.
-pub fn error_limit(likeness: Likeness, corner_spread: F64) -> F64 {
-  miss = (100.5 - F64(likeness)) / 100.0
-  miss * miss * corner_spread
+pub fn spread_of(corners: [Point]) -> F64 { Fit.of(corners, corners).corner_spread() }
+
+// However the other corners are placed, a fit ends no better than its first pairs promised.
+pub proof fn never_recovers(corners: [Point], stars: [Point], count: Int) {
+  require corners.size == stars.size, 0 <= count <= corners.size
+  claim Fit.of(corners, stars).likeness()
+    <= first_pairs(corners, stars, count).best_likeness(spread_of(corners))
+
+  corners_ignore_stars(corners, stars, corners, corners.size)
+  only_worsens(corners, stars, count, corners.size, spread_of(corners))
 }

@@ -27,5 +27,13 @@ test "a square and a 4 by 3 oblong are 86% alike" {
   square = path([(0, 0), (1, 0), (1, 1), (0, 1)])
   fit = Fit.of(square, path([(0, 0), (4, 0), (4, 3), (0, 3)]))
   expect fit.likeness() == 86
-  expect error_limit(87, fit.corner_spread()) < fit.error() < error_limit(86, fit.corner_spread())
+}
+
+test "a fit that has begun badly is known for what it is, and not for worse" {
+  square = path([(0, 0), (1, 0), (1, 1), (0, 1)])
+  begun = Fit.of(square[..3], path([(0, 0), (4, 0), (4, 3)]))
+
+  // These three miss by squares that add up to 1/50, and the whole square's spread is 2.
+  expect begun.best_likeness(spread_of(square)) == 90
+  expect Fit.of(square[..2], path([(0, 0), (4, 0)])).best_likeness(spread_of(square)) == 100
 }

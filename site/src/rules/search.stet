@@ -68,13 +68,13 @@ fn Search.likeness_to_beat(self) -> fit.Likeness { @contest.leader?.likeness els
 
 fn Search.try_from(edit self, first: StarId) {
   if @free.taken.has(first) { return }
-  spread = Fit.of(@corners, @corners).corner_spread()
+  spread = fit.spread_of(@corners)
   for second in 0..sky.star_count {
     if not is_good_width(first, second) or second == first or @free.taken.has(second) { continue }
     if not @has_room(first, second) { continue }
     @tries += 1
     @latest = (first, second)
-    stars = @follow(first, second, fit.error_limit(@likeness_to_beat(), spread)) else continue
+    stars = @follow(first, second, spread) else continue
     @contest.enter(Match(@corners, stars))
   }
 }
@@ -96,9 +96,9 @@ fn Search.has_room(self, first: StarId, second: StarId) -> Bool {
   @avoided.all(other => other.center.distance(center) >= other.radius + radius)
 }
 
-// Finds stars for the other corners. A fit's error only grows, so once it's past the limit the
-// match could neither beat the leader nor tie with it, and this gives up.
-fn Search.follow(self, first: StarId, second: StarId, error_limit: F64) -> List<StarId>? {
+// Finds stars for the other corners. It gives up once the match could neither beat the leader nor
+// tie with it.
+fn Search.follow(self, first: StarId, second: StarId, spread: F64) -> List<StarId>? {
   proved require first != second and not @free.taken.has(first) and not @free.taken.has(second)
   claim if result is some(found) {
     found.size == @corners.size
@@ -111,7 +111,7 @@ fn Search.follow(self, first: StarId, second: StarId, error_limit: F64) -> List<
   for corner in @corners[2..] {
     star = try @free.nearest(so_far.pose().place(corner), stars)
     so_far.add(corner, sky.position(star))
-    if so_far.error() > error_limit { return none }
+    if so_far.best_likeness(spread) < @likeness_to_beat() { return none }
     stars.push(star)
   }
 
