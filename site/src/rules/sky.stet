@@ -12,7 +12,9 @@ const least_gap = 9.0
 
 pub type StarId = Int where 0 <= it < star_count
 pub type Brightness = Int where 1 <= it <= 100
+
 pub data Star { position: Point, brightness: Brightness }
+  where position.x.abs() <= radius and position.y.abs() <= radius
 
 pub const stars: [Star; star_count] = scatter()
 

@@ -28,3 +28,8 @@ test "each magnitude has more stars than the one before" {
   counts = [1, 2, 3, 4, 5, 6].map(class => stars.count(star => magnitude(star.brightness) == class))
   expect counts == [29, 70, 160, 300, 800, 1241]
 }
+
+// Of two stars that are equally near a corner, the search takes the one with the lower number.
+test "the stars are numbered from the brightest down" {
+  for star in 1..star_count { expect brightness(star - 1) >= brightness(star) }
+}
