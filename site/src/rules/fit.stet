@@ -111,3 +111,28 @@ pub proof fn never_recovers(corners: [Point], stars: [Point], count: Int) {
   corners_ignore_stars(corners, stars, corners, corners.size)
   only_worsens(corners, stars, count, corners.size, spread_of(corners))
 }
+
+pub proof fn ignores_the_rest(
+  corners: [Point],
+  other_corners: [Point],
+  stars: [Point],
+  other_stars: [Point],
+  count: Int,
+) {
+  require 0 <= count <= corners.size,
+    count <= other_corners.size,
+    count <= stars.size,
+    count <= other_stars.size
+  require every i in 0..count {
+    identical(corners[i], other_corners[i]) and identical(stars[i], other_stars[i])
+  }
+
+  claim identical(
+    first_pairs(corners, stars, count),
+    first_pairs(other_corners, other_stars, count),
+  )
+
+  if count > 0 {
+    ignores_the_rest(corners, other_corners, stars, other_stars, count - 1)
+  }
+}

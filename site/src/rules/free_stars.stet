@@ -91,6 +91,8 @@ pub fn FreeStars.nearest(self, point: Point, except: [StarId]) -> StarId? {
     }
   }
 
+  claim every star: StarId { (result == star) == is_nearest(star, point, @taken, except) }
+
   var found: StarId? = none
   var least = reach * reach
   cell = @cells[band(point.y) * cells_across + band(point.x)]
@@ -126,4 +128,17 @@ pub fn FreeStars.nearest(self, point: Point, except: [StarId]) -> StarId? {
 
 pub spec fn comes_first(star: StarId, other: StarId, point: Point) -> Bool {
   gap(star, point) < gap(other, point) or (gap(star, point) == gap(other, point) and star <= other)
+}
+
+pub spec fn is_nearest(star: StarId, point: Point, taken: Set<StarId>, except: [StarId]) -> Bool {
+  opaque
+
+  gap(star, point) < 45.0 * 45.0
+    and not taken.has(star)
+    and not except.has(star)
+    and every other: StarId {
+      if gap(other, point) < 45.0 * 45.0 and not taken.has(other) and not except.has(other) {
+        comes_first(star, other, point)
+      }
+    }
 }

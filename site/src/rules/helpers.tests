@@ -17,5 +17,5 @@ pub fn finished(take begun: Search) -> Search {
 }
 
 pub fn leader_of(take begun: Search) -> Match {
-  finished(begun).contest.leader else panic("the search found nothing")
+  finished(begun).winner() else panic("the search found nothing")
 }

@@ -1,12 +1,15 @@
 // Searches the sky for a figure. Putting its two widest corners on a pair of stars settles its
 // position, size and turn, so the search tries every pair that's a suitable distance apart. Each
 // further corner then takes the nearest free star to where the corners so far say it should be.
+import ./candidates { can_anchor, cannot_beat, is_candidate, is_clear, is_eligible }
 import ./figure { Figure }
 import ./fit { Fit }
 import ./free_stars { FreeStars }
 import ./geometry { Circle, Point, Pose }
 import ./matches { Contest, Match, are_different, likeness_of }
 import ./sky { StarId }
+
+part proofs/search
 
 // How wide a constellation may be, in a sky that's 2000 across.
 pub const least_width = 190.0
@@ -23,8 +26,9 @@ pub type Search {
   pub readonly corners: List<Point>,
   pub readonly free: FreeStars,
   pub readonly contest: Contest,
-  // The other constellations, for as long as the search is keeping clear of them.
-  avoided: List<Circle>,
+  // The other constellations. The first sweep keeps clear of them, and a second doesn't.
+  pub readonly others: List<Circle>,
+  is_first_sweep: Bool = true,
   swept: Size = 0,
   pub readonly tries: Int = 0,
   // The pair of stars that was tried last.
@@ -37,39 +41,89 @@ pub type Search {
   }
   // The contest is decided by how alike each match's own stars are to this figure.
   claim every entry in @contest.entries { entry.likeness == likeness_of(@corners, entry.stars) }
+  claim every entry in @contest.entries {
+    is_candidate(entry.stars, @corners, @free.taken)
+      and if @is_first_sweep { is_clear(entry.stars[0], entry.stars[1], @corners, @others) }
+  }
+  // Nothing that this sweep has passed could beat the leader.
+  claim @swept <= sweep.size and every stars: List<StarId> {
+    if is_candidate(stars, @corners, @free.taken)
+        and sweep[..@swept].has(stars[0])
+        and (not @is_first_sweep or is_clear(stars[0], stars[1], @corners, @others)) {
+      cannot_beat(stars, @corners, @contest.leader)
+    }
+  }
+  // There's a second sweep only if it's needed, and always if it is.
+  claim if not @is_first_sweep {
+    not candidates.has_good_open_sky(@corners, @free.taken, @others)
+  }
+  claim if @is_first_sweep and @swept == sweep.size and not @others.is_empty() {
+    @contest.leader is some(leader) and leader.likeness >= 85
+  }
 
-pub fn Search.new(figure: Figure, take taken: Set<StarId>, take avoided: List<Circle>) -> Search {
+pub fn Search.new(figure: Figure, take taken: Set<StarId>, take others: List<Circle>) -> Search {
   claim result.corners == figure.corners and identical(result.free.taken, old taken)
+  claim identical(result.others, old others)
 
-  Search { corners: figure.corners, free: FreeStars(taken), contest: Contest(), avoided }
+  Search { corners: figure.corners, free: FreeStars(taken), contest: Contest(), others }
 }
 
 pub fn Search.is_over(self) -> Bool { @swept >= sweep.size }
+
+// The closest of all the eligible fits, and of those the brightest. It's none only if there are
+// none.
+pub fn Search.winner(self) -> Match? {
+  require @is_over()
+  claim if result is some(best) {
+    is_eligible(best.stars, @corners, @free.taken, @others)
+      and best.likeness == likeness_of(@corners, best.stars)
+  }
+
+  claim every stars: List<StarId> {
+    if is_eligible(stars, @corners, @free.taken, @others) { cannot_beat(stars, @corners, result) }
+  }
+
+  proof sweep_misses_no_star()
+  @contest.leader
+}
 
 // Does the part of the search that begins from the next `count` stars. However the search is cut
 // into parts, it finds the same match.
 pub fn Search.advance(edit self, count: Size) {
   // It goes on looking for the same figure among the same stars, and forgets no match.
   claim identical(@corners, old @corners) and identical(@free, old @free)
+  claim identical(@others, old @others)
   claim every entry in old @contest.entries { @contest.entries.has(entry) }
 
   for _ in 0..count {
+    invariant every entry in old @contest.entries { @contest.entries.has(entry) }
+
     if @is_over() { return }
     @try_from(sweep[@swept])
-    @swept += 1
-    if @is_over() and not @avoided.is_empty() and @likeness_to_beat() < good_likeness {
-      @avoided.clear()
-      @swept = 0
-    }
+    @move_on()
   }
+}
+
+fn Search.move_on(edit self) {
+  proved require @swept < sweep.size and @has_tried(sweep[@swept], sky.star_count)
+
+  needs_another = @is_first_sweep and not @others.is_empty() and @likeness_to_beat() < good_likeness
+  proof sweep_misses_no_star()
+  @swept += 1
+  if @swept == sweep.size and needs_another { (@is_first_sweep, @swept) = (false, 0) }
 }
 
 fn Search.likeness_to_beat(self) -> fit.Likeness { @contest.leader?.likeness else 0 }
 
 fn Search.try_from(edit self, first: StarId) {
+  claim @has_tried(first, sky.star_count)
+  claim every entry in old @contest.entries { @contest.entries.has(entry) }
+
   if @free.taken.has(first) { return }
   spread = fit.spread_of(@corners)
   for second in 0..sky.star_count {
+    invariant @has_tried(first, second)
+
     if not is_good_width(first, second) or second == first or @free.taken.has(second) { continue }
     if not @has_room(first, second) { continue }
     @tries += 1
@@ -90,30 +144,54 @@ pub fn Search.pose_on(self, first: StarId, second: StarId) -> Pose {
 }
 
 fn Search.has_room(self, first: StarId, second: StarId) -> Bool {
-  if @avoided.is_empty() { return true }
+  claim result == (not @is_first_sweep or is_clear(first, second, @corners, @others))
+
+  if not @is_first_sweep or @others.is_empty() { return true }
   center = @pose_on(first, second).origin
   radius = sky.position(first).distance(sky.position(second)) / 2.0
-  @avoided.all(other => other.center.distance(center) >= other.radius + radius)
+  @others.all(other => other.center.distance(center) >= other.radius + radius)
 }
 
 // Finds stars for the other corners. It gives up once the match could neither beat the leader nor
 // tie with it.
 fn Search.follow(self, first: StarId, second: StarId, spread: F64) -> List<StarId>? {
-  proved require first != second and not @free.taken.has(first) and not @free.taken.has(second)
+  proved require can_anchor(first, second, @free.taken)
+  proved require identical(spread, fit.spread_of(@corners))
   claim if result is some(found) {
     found.size == @corners.size
       and are_different(found)
       and every star in found { not @free.taken.has(star) }
   }
 
-  var stars: List<StarId> = [first, second]
-  var so_far = Fit.of(@corners[..2], [sky.position(first), sky.position(second)])
-  for corner in @corners[2..] {
-    star = try @free.nearest(so_far.pose().place(corner), stars)
-    so_far.add(corner, sky.position(star))
-    if so_far.best_likeness(spread) < @likeness_to_beat() { return none }
-    stars.push(star)
+  claim if result is some(found) {
+    is_candidate(found, @corners, @free.taken) and found[..2] == [first, second]
   }
 
+  claim every whole: List<StarId> {
+    if is_candidate(whole, @corners, @free.taken) and whole[0] == first and whole[1] == second {
+      result == whole or likeness_of(@corners, whole) < @likeness_to_beat()
+    }
+  }
+
+  var stars: List<StarId> = [first, second]
+  var so_far = Fit.of(@corners[..2], [sky.position(first), sky.position(second)])
+  proof begins(stars, @corners, @free.taken)
+  for done, corner in @corners[2..] {
+    invariant stars.size == done + 2 and stars[0] == first and stars[1] == second
+    invariant identical(so_far, fit_so_far(stars, @corners))
+      and is_begun(stars, @corners, @free.taken)
+
+    proof next_is_forced(stars, @corners, @free.taken)
+    star = try @free.nearest(so_far.pose().place(corner), stars)
+    spec before = stars
+    stars.push(star)
+    so_far.add(corner, sky.position(star))
+    proof goes_on(before, stars, @corners, @free.taken)
+    prove identical(so_far, fit_so_far(stars, @corners))
+    proof ends_no_better(stars, @corners, @free.taken)
+    if so_far.best_likeness(spread) < @likeness_to_beat() { return none }
+  }
+
+  proof is_finished(stars, @corners, @free.taken)
   stars
 }

@@ -1,0 +1,78 @@
+// What the search chooses among, as README.md says it. None of this runs. The search's claims are
+// stated in these terms, so it has no grid, no order and no giving up, and spells out its numbers.
+import ./fit
+import ./free_stars { is_nearest }
+import ./geometry { Circle, Point }
+import ./matches { Match, likeness_of }
+import ./sky { StarId }
+
+// The two widest corners are on free stars that are 190 to 330 apart, and each other corner is on
+// the nearest free star to where the corners before it say that it should be.
+pub spec fn is_candidate(stars: [StarId], corners: [Point], taken: Set<StarId>) -> Bool {
+  stars.size == corners.size
+    and stars.size >= 2
+    and can_anchor(stars[0], stars[1], taken)
+    and every i in 2..stars.size {
+      is_nearest(stars[i], aim(stars, corners, i), taken, stars[..i])
+    }
+}
+
+pub spec fn can_anchor(first: StarId, second: StarId, taken: Set<StarId>) -> Bool {
+  spec squared = sky.position(first).squared_distance(sky.position(second))
+  first != second
+    and not taken.has(first)
+    and not taken.has(second)
+    and 190.0 * 190.0 <= squared <= 330.0 * 330.0
+}
+
+pub spec fn aim(stars: [StarId], corners: [Point], corner: Int) -> Point {
+  opaque
+
+  require 0 <= corner < corners.size, corner <= stars.size
+
+  fit.first_pairs(corners, stars.map(sky.position), corner).pose().place(corners[corner])
+}
+
+// A circle as wide as the figure, about its middle, cuts into none of the others.
+pub spec fn is_clear(first: StarId, second: StarId, corners: [Point], others: [Circle]) -> Bool {
+  opaque
+
+  require corners.size >= 2
+
+  spec center =
+    fit.first_pairs(corners[..2], [sky.position(first), sky.position(second)], 2).pose().origin
+  spec radius = sky.position(first).distance(sky.position(second)) / 2.0
+  every other in others { other.center.distance(center) >= other.radius + radius }
+}
+
+// Open sky has a candidate that's 85% alike.
+pub spec fn has_good_open_sky(corners: [Point], taken: Set<StarId>, others: [Circle]) -> Bool {
+  any stars: List<StarId> {
+    is_candidate(stars, corners, taken)
+      and is_clear(stars[0], stars[1], corners, others)
+      and likeness_of(corners, stars) >= 85
+  }
+}
+
+// Candidates among the other constellations count only if open sky has no good one.
+pub spec fn is_eligible(
+  stars: [StarId],
+  corners: [Point],
+  taken: Set<StarId>,
+  others: [Circle],
+) -> Bool {
+  is_candidate(stars, corners, taken)
+    and (is_clear(stars[0], stars[1], corners, others)
+      or not has_good_open_sky(corners, taken, others))
+}
+
+// These stars are no closer a fit than the winner, and if they're as close, they're no brighter.
+pub spec fn cannot_beat(stars: [StarId], corners: [Point], winner: Match?) -> Bool {
+  require stars.size == corners.size
+
+  winner is some(best)
+    and likeness_of(corners, stars) <= best.likeness
+    and if likeness_of(corners, stars) == best.likeness {
+      stars.sum(star => sky.stars[star].brightness) <= best.brightness
+    }
+}
