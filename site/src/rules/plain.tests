@@ -1,6 +1,7 @@
-// The README's rules, worked out the slow and obvious way. This shares no code with fit.stet, so
-// that one slip can't change both.
-import ./geometry { Point, Pose }
+// The README's rules, worked out the slow and obvious way. This shares no code with the search, its
+// claims or fit.stet, so that one slip can't change both.
+import ./geometry { Circle, Point, Pose }
+import ./sky { StarId }
 
 fn middle(points: [Point]) -> Point {
   var total = Point {}
@@ -31,4 +32,48 @@ pub fn likeness(corners: [Point], stars: [Point]) -> F64 {
   }
 
   100.0 - 100.0 * (misses / arms).sqrt()
+}
+
+pub data Found { stars: List<StarId>, likeness: Int, brightness: Int, is_clear: Bool }
+
+// Every fit among the free stars, with no grid, no running totals and no giving up early.
+pub fn fits(corners: [Point], free: [StarId], others: [Circle]) -> List<Found> {
+  var found = List<Found>()
+  for first in free {
+    for second in free {
+      width = sky.position(first).distance(sky.position(second))
+      if not 190.0 <= width <= 330.0 { continue }
+      stars = completed([first, second], corners, free) else continue
+      center = laid_over(corners[..2], [sky.position(first), sky.position(second)]).origin
+      found.push(Found {
+        likeness: likeness(corners, stars.map(sky.position)).round().to_int_clamped(),
+        brightness: stars.sum(sky.brightness),
+        is_clear: others.all(other => other.center.distance(center) >= other.radius + width / 2.0),
+        stars,
+      })
+    }
+  }
+
+  found
+}
+
+fn completed(take stars: List<StarId>, corners: [Point], free: [StarId]) -> List<StarId>? {
+  while stars.size < corners.size {
+    aim = laid_over(corners[..stars.size], stars.map(sky.position)).place(corners[stars.size])
+    star = try free.filter(it => not stars.has(it)).min_by(it => sky.position(it).distance(aim))
+    if sky.position(star).distance(aim) >= 45.0 { return none }
+    stars.push(star)
+  }
+
+  stars
+}
+
+// There's more than one only in a dead heat.
+pub fn winners(all: [Found]) -> List<Found> {
+  has_good_open_sky = all.any(it => it.is_clear and it.likeness >= 85)
+  eligible = all.filter(it => it.is_clear or not has_good_open_sky)
+  closest = eligible.map(it => it.likeness).max()
+  close = eligible.filter(it => it.likeness == closest)
+  brightest = close.map(it => it.brightness).max()
+  close.filter(it => it.brightness == brightest)
 }

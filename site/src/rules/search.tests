@@ -1,4 +1,6 @@
+import random
 import ./helpers { figure_of, finished, leader_of, path }
+import ./plain
 import ./samples { Sample }
 
 const every_star = List.filled_by(sky.star_count, star => StarId(star))
@@ -10,27 +12,19 @@ fn outside(area: Circle) -> Set<StarId> {
 
 const patch = Circle { center: Point { x: 100.0, y: -200.0 }, radius: 190.0 }
 
-// The same search with no grid, no running totals and no giving up early.
-fn plain_matches(corners: [Point], free: [StarId]) -> List<Match> {
-  var found = List<Match>()
-  for first in free {
-    for second in free {
-      if not 190.0 <= sky.position(first).distance(sky.position(second)) <= 330.0 { continue }
-      var stars: List<StarId> = [first, second]
-      while stars.size < corners.size {
-        pose = Fit.of(corners[..stars.size], stars.map(sky.position)).pose()
-        aim = pose.place(corners[stars.size])
-        star = free.filter(it => not stars.has(it)).min_by(it => sky.position(it).distance(aim))
-          else break
-        if sky.position(star).distance(aim) >= 45.0 { break }
-        stars.push(star)
-      }
+fn search_among(free: [StarId], figure: Figure, others: [Circle]) -> Search {
+  finished(Search(figure, Set.of(every_star.filter(star => not free.has(star))), others.list()))
+}
 
-      if stars.size == corners.size and are_different(stars) { found.push(Match(corners, stars)) }
-    }
+fn expect_plain_winner(free: [StarId], figure: Figure, others: [Circle]) {
+  winners = plain.winners(plain.fits(figure.corners, free, others))
+  match search_among(free, figure, others).winner() {
+    none => expect winners == []
+    some(found) => expect winners.any(
+      it => (it.stars, it.likeness, it.brightness)
+        == (found.stars, found.likeness, found.brightness)
+    )
   }
-
-  found
 }
 
 const drawings = [
@@ -43,11 +37,76 @@ const drawings = [
 test "no shortcut loses a closer match, or an equally close one that's brighter" {
   figure = figure_of(drawings[each(0..4)])
   taken = outside(patch)
-  all = plain_matches(figure.corners, every_star.filter(star => not taken.has(star)))
-  closest = all.map(it => it.likeness).max()
-  brightest = all.filter(it => it.likeness == closest).map(it => it.brightness).max()
-  found = leader_of(Search(figure, taken, []))
-  expect found.likeness == closest and found.brightness == brightest
+  expect_plain_winner(every_star.filter(star => not taken.has(star)), figure, [])
+}
+
+// With few stars free, the best fit falls on either side of 85%, and sometimes there's none.
+test "any figure gets the plain search's winner, in any patch, among any constellations" (
+  seed: u32,
+) {
+  var rng = random.new(seed)
+  spots = List.filled_by(2 + rng.below(5), _ => (rng.below(12), rng.below(12)))
+  tracing = figure.trace(spots.map(spot => path([spot])), 1.0) else return
+  center = geometry.polar(950.0 * rng.float().sqrt(), 7.0 * rng.float())
+  var free = every_star.filter(star => sky.position(star).distance(center) < 260.0)
+  rng.shuffle(edit free)
+  free.truncate(5 + rng.below(35))
+  others = List.filled_by(rng.below(4), _ => Circle {
+    center: center + geometry.polar(100.0 + 250.0 * rng.float(), 7.0 * rng.float()),
+    radius: 20.0 + 130.0 * rng.float(),
+  })
+
+  expect_plain_winner(free.sorted(), tracing.figure, others)
+}
+
+// Three stars that make a wedge, and how well they do.
+data Trio { stars: [StarId; 3], likeness: Int, brightness: Int }
+
+// These are in open sky, in the west.
+const open_84 = Trio { stars: [167, 1137, 2326], likeness: 84, brightness: 24 }
+const open_85 = Trio { stars: [2310, 1137, 2326], likeness: 85, brightness: 5 }
+
+// These are under a constellation, in the east.
+const named = Circle { center: Point { x: 500.0 }, radius: 170.0 }
+const bright_83 = Trio { stars: [393, 20, 998], likeness: 83, brightness: 80 }
+const faint_84 = Trio { stars: [2298, 2279, 1491], likeness: 84, brightness: 4 }
+const bright_84 = Trio { stars: [110, 854, 1491], likeness: 84, brightness: 33 }
+const faint_85 = Trio { stars: [2357, 1964, 950], likeness: 85, brightness: 7 }
+const bright_85 = Trio { stars: [548, 21, 110], likeness: 85, brightness: 100 }
+const perfect = Trio { stars: [976, 110, 548], likeness: 100, brightness: 38 }
+
+// The winner when only these stars are free.
+fn wedge_among(trios: [Trio], others: [Circle]) -> Trio {
+  wedge = figure_of([path([(0, 0), (10, 0), (3, 5), (0, 0)])])
+  free = trios.flat_map(trio => trio.stars.list())
+  found = search_among(free, wedge, others).winner() else panic("each trio makes a wedge")
+  [a, b, c] = found.stars else panic("a wedge has three corners")
+  Trio { stars: [a, b, c], likeness: found.likeness, brightness: found.brightness }
+}
+
+test "each trio is as alike and as bright as it's said to be" {
+  trio = each(open_84, open_85, bright_83, faint_84, bright_84, faint_85, bright_85, perfect)
+  expect wedge_among([trio], []) == trio
+}
+
+test "open sky that's 84% alike sends the search among the constellations" {
+  expect wedge_among([open_84, perfect], [named]) == perfect
+}
+
+test "open sky that's 85% alike is kept, over a closer fit or a brighter one among them" {
+  rival = each(perfect, bright_85)
+  expect wedge_among([open_85, rival], [named]) == open_85
+  expect wedge_among([open_85, rival], []) == rival
+}
+
+test "across the two sweeps, the closer fit wins, however faint" {
+  expect wedge_among([open_84, faint_85], [named]) == faint_85
+  expect wedge_among([open_84, bright_83], [named]) == open_84
+}
+
+test "across the two sweeps, the brighter of two equally close fits wins" {
+  expect wedge_among([open_84, bright_84], [named]) == bright_84
+  expect wedge_among([open_84, faint_84], [named]) == open_84
 }
 
 test "a figure that's traced from the sky is found there, whatever its size and turn" {
