@@ -1,50 +1,44 @@
 // The drawing that's on the pane.
 import extra/undo
+import ../rules/drawing { Drawing }
 import ../rules/figure
 import ../rules/geometry { Point }
 import ../rules/samples { Sample }
 import ./motion
 
-// This is minutes of scribbling, and keeps a saved figure to some tens of kilobytes.
-const max_points = 3000
-
-// These two are in thousandths of the pane.
-const least_step = 4.0
+// This is in thousandths of the pane.
 const least_size = 50.0
 
-pub var strokes = List<List<Point>>()
+var drawn = Drawing()
 
-// The stroke that's being drawn, which is empty while the pen is up.
-pub var wet = List<Point>()
+pub live strokes = @drawn.strokes
+pub live wet = @drawn.wet
 
 // A sample is all there at once, and this is how much of it has been shown.
 pub var shown = 1.0
 
-var history = undo.History<List<List<Point>>>.new(max_steps: 200)
+var history = undo.History<Drawing>.new(max_steps: 200)
 
 pub live tracing = figure.trace(@strokes, least_size)
 pub live sample = Sample.all.first_where(idea => full_size(idea) == @strokes)
 pub live is_blank = @strokes.is_empty() and @wet.is_empty()
 pub live can_undo = @history.can_undo()
-pub live is_out_of_ink = @strokes.sum(stroke => stroke.size) + @wet.size >= max_points
+pub live is_out_of_ink = @drawn.is_out_of_ink()
 
 pub fn put_pen_down(point: Point) {
   show_all()
-  @wet = if @is_out_of_ink { [] } else { [point] }
+  @drawn.put_pen_down(point)
 }
 
-pub fn move_pen(point: Point) {
-  last = @wet.last() else return
-  if last.distance(point) >= least_step and not @is_out_of_ink { @wet.push(point) }
-}
+pub fn move_pen(point: Point) { @drawn.move_pen(point) }
 
 pub fn lift_pen() {
-  if not @wet.is_empty() { set_strokes(@strokes + [@wet]) }
+  if not @wet.is_empty() { change_to(@drawn.with_pen_lifted()) }
 }
 
-pub fn drop_stroke() { @wet = [] }
+pub fn drop_stroke() { @drawn.drop_stroke() }
 
-pub fn clear() { set_strokes([]) }
+pub fn clear() { change_to(Drawing()) }
 
 // A drawing that has become a constellation isn't there to be undone.
 pub fn start_afresh() {
@@ -53,7 +47,7 @@ pub fn start_afresh() {
 }
 
 pub fn draw_sample(idea: Sample) {
-  set_strokes(full_size(idea))
+  change_to(Drawing.of(full_size(idea)))
   write_out()
 }
 
@@ -64,19 +58,19 @@ fn full_size(idea: Sample) -> List<List<Point>> {
 pub fn take_back() {
   if not @wet.is_empty() { return drop_stroke() }
   show_all()
-  @history.undo(edit @strokes)
+  @history.undo(edit @drawn)
 }
 
 pub fn redo() {
   drop_stroke()
   show_all()
-  @history.redo(edit @strokes)
+  @history.redo(edit @drawn)
 }
 
-fn set_strokes(take next: List<List<Point>>) {
+fn change_to(take next: Drawing) {
   drop_stroke()
   show_all()
-  if next != @strokes { @history.record(replace(edit @strokes, next)) }
+  if next != @drawn { @history.record(replace(edit @drawn, next)) }
 }
 
 action write_out() {

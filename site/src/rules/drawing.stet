@@ -1,0 +1,67 @@
+// What has been drawn, with a pen that runs dry.
+import ./geometry { Point }
+
+// This is minutes of scribbling, and keeps a saved figure to some tens of kilobytes.
+const max_points = 3000
+
+// This is in thousandths of the pane.
+const least_step = 4.0
+
+pub type Drawing {
+  pub readonly strokes: List<List<Point>> = [],
+  // The stroke that's being drawn, which is empty while the pen is up.
+  pub readonly wet: List<Point> = [],
+}
+  claim points_in(self) <= 3000
+
+spec fn points_in(drawing: Drawing) -> Int {
+  drawing.strokes.sum(stroke => stroke.size) + drawing.wet.size
+}
+
+pub fn Drawing.new() -> Drawing { Drawing {} }
+
+pub fn Drawing.of(take strokes: List<List<Point>>) -> Drawing {
+  require strokes.sum(stroke => stroke.size) <= max_points
+
+  Drawing { strokes }
+}
+
+pub fn Drawing.is_out_of_ink(self) -> Bool {
+  claim result == (points_in(self) == 3000)
+
+  @strokes.sum(stroke => stroke.size) + @wet.size >= max_points
+}
+
+pub fn Drawing.put_pen_down(edit self, point: Point) {
+  claim identical(@strokes, old @strokes)
+  claim if points_in(old self) < 3000 { identical(@wet, [point]) } else { @wet.is_empty() }
+
+  @wet = if @is_out_of_ink() { [] } else { [point] }
+}
+
+pub fn Drawing.move_pen(edit self, point: Point) {
+  spec has_moved = (old @wet).last() is some(from) and from.distance(point) >= 4.0
+  claim identical(@strokes, old @strokes)
+  claim if has_moved and points_in(old self) < 3000 {
+    identical(@wet, old @wet + [point])
+  } else {
+    identical(@wet, old @wet)
+  }
+
+  last = @wet.last() else return
+  if last.distance(point) >= least_step and not @is_out_of_ink() { @wet.push(point) }
+}
+
+// Even a stroke that the pen ran dry in is kept.
+pub fn Drawing.with_pen_lifted(self) -> Drawing {
+  claim result.wet.is_empty()
+  claim identical(result.strokes, if @wet.is_empty() { @strokes } else { @strokes + [@wet] })
+
+  Drawing { strokes: if @wet.is_empty() { @strokes } else { @strokes + [@wet] } }
+}
+
+pub fn Drawing.drop_stroke(edit self) {
+  claim identical(@strokes, old @strokes) and @wet.is_empty()
+
+  @wet = []
+}
