@@ -6,6 +6,7 @@ import { existsSync, mkdtempSync, readFileSync, rmSync } from "node:fs";
 import { createServer } from "node:http";
 import { tmpdir } from "node:os";
 import { delimiter, extname, join } from "node:path";
+import { setTimeout as sleep } from "node:timers/promises";
 
 // Runs `use` on a fresh browser with a window of 1280 by 800, and then closes it.
 export async function withPage(use) {
@@ -52,8 +53,10 @@ class Page {
   async visit(address, saved = { constellations: [] }) {
     const save = text => localStorage.setItem("atlas", text);
     const { identifier } = await this.runOnLoad(save, JSON.stringify(saved));
+    await this.run(() => { window.isLeaving = true; });
     await this.send("Page.navigate", { url: this.origin + address });
-    while (!(await this.run(() => document.querySelector("canvas") !== null))) await this.frames(1);
+    const isReady = () => !window.isLeaving && document.querySelector("canvas") !== null;
+    while (!(await this.run(isReady))) await sleep(20);
     await this.send("Page.removeScriptToEvaluateOnNewDocument", { identifier });
     await this.frames(3);
   }
