@@ -19,6 +19,10 @@ pub data Artwork {
 }
 
 pub fn Artwork.new(figure: Figure, stars: [StarId]) -> Artwork {
+  // It shows the constellation's stars, and no line leads to any other.
+  claim result.stars == stars
+  claim every line in result.lines { stars.has(line.0) and stars.has(line.1) }
+
   warp = Warp(figure.corners, stars.map(sky.position))
   flat = hatching.hatch(figure)
   outline = warp.place_paths(figure.strokes)

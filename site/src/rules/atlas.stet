@@ -26,7 +26,7 @@ pub Constellation is Json
 
 pub fn Constellation.new(name: Name, figure: Figure, found: Match) -> Constellation {
   require found.stars.size == figure.corners.size
-  claim result.stars == found.stars
+  claim result.stars == found.stars and identical(result.figure, figure) and result.name == name
 
   Constellation { name, figure, stars: found.stars }
 }

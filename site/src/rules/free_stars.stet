@@ -91,6 +91,7 @@ pub fn FreeStars.nearest(self, point: Point, except: [StarId]) -> StarId? {
     }
   }
 
+  // So the answer is the one star that fits this description.
   claim every star: StarId { (result == star) == is_nearest(star, point, @taken, except) }
 
   var found: StarId? = none

@@ -41,6 +41,7 @@ pub type Search {
   }
   // The contest is decided by how alike each match's own stars are to this figure.
   claim every entry in @contest.entries { entry.likeness == likeness_of(@corners, entry.stars) }
+  // Only a candidate is entered, and in the first sweep only one that's in open sky.
   claim every entry in @contest.entries {
     is_candidate(entry.stars, @corners, @free.taken)
       and if @is_first_sweep { is_clear(entry.stars[0], entry.stars[1], @corners, @others) }
@@ -81,6 +82,16 @@ pub fn Search.winner(self) -> Match? {
 
   claim every stars: List<StarId> {
     if is_eligible(stars, @corners, @free.taken, @others) { cannot_beat(stars, @corners, result) }
+  }
+
+  // Whatever counts as eligible, the winner leaves no corner bare and robs no constellation.
+  claim if result is some(best) {
+    best.stars.size == @corners.size and every star in best.stars { not @free.taken.has(star) }
+  }
+
+  // A child is never told that there are too few stars while the figure has somewhere to go.
+  claim if result is none {
+    every stars: List<StarId> { not is_candidate(stars, @corners, @free.taken) }
   }
 
   proof sweep_misses_no_star()
