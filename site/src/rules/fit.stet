@@ -26,12 +26,7 @@ pub fn Fit.of(corners: [Point], stars: [Point]) -> Fit {
   claim identical(result, first_pairs(corners, stars, corners.size))
 
   var fit = Fit {}
-  for i, corner in corners {
-    invariant identical(fit, first_pairs(corners, stars, i))
-
-    fit.add(corner, stars[i])
-  }
-
+  for i, corner in corners { fit.add(corner, stars[i]) }
   fit
 }
 

@@ -55,8 +55,6 @@ fn cells_near(point: Point) -> List<Int> {
 
   var cells = List<Int>()
   for row in band(point.y - filing_reach)..=band(point.y + filing_reach) {
-    invariant has_rows(cells, point, row)
-
     for column in band(point.x - filing_reach)..=band(point.x + filing_reach) {
       invariant has_rows(cells, point, row)
       invariant every left in band(point.x - filing_reach)..column {

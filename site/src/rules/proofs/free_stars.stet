@@ -46,7 +46,6 @@ proof fn in_reach_is_near(star: StarId, point: Point) {
     and is_near(sky.position(star).y, band(point.y))
 
   spec at = sky.position(star)
-  prove at.squared_distance(point) < reach * reach
   sides_are_shorter(at.x - point.x, at.y - point.y)
   band_is_near(at.x, point.x)
   band_is_near(at.y, point.y)
@@ -55,16 +54,13 @@ proof fn in_reach_is_near(star: StarId, point: Point) {
 proof fn sides_are_shorter(x: F64, y: F64) {
   require x * x + y * y < reach * reach
   claim x.abs() <= reach and y.abs() <= reach
-
-  prove x * x >= 0.0 and y * y >= 0.0
-  prove x * x < reach * reach and y * y < reach * reach
 }
 
 proof fn band_is_near(star: F64, point: F64) {
   require star.abs() <= sky.radius, (star - point).abs() <= reach
   claim is_near(star, band(point))
 
-  prove point.abs() <= 2000.0
+  // The extra hair of filing_reach outweighs any rounding.
   prove star - filing_reach <= point <= star + filing_reach
 
   bands_ascend(star - filing_reach, point)

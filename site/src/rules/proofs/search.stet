@@ -137,7 +137,6 @@ proof fn goes_on(before: [StarId], stars: [StarId], corners: [Point], taken: Set
     free_stars.is_nearest(stars[i], candidates.aim(stars, corners, i), taken, stars[..i])
   } by {
     same_aim(before, stars, corners, i)
-    prove stars[..i] == before[..i]
   }
 }
 
