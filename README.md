@@ -6,10 +6,11 @@ them like a figure in an old atlas. Name it, and it goes on a chart that you can
 
 It's written in Stet, whose pages are experimental. It has only been tried in Chromium.
 
-    stet run --watch    # serves it at http://127.0.0.1:8080
-    stet test           # needs Node 22.15 or later, and Chromium
-    stet prove          # proves the claims
-    stet release        # writes the site to site/dist
+    stet run --watch      # serves it at http://127.0.0.1:8080
+    stet test             # needs Node 22.15 or later, and Chromium
+    stet test --scripts   # also reads the built page's pixels, prints it and runs its pen dry
+    stet prove            # proves the claims
+    stet release          # writes the site to site/dist
 
 ## How to use it
 
@@ -28,19 +29,43 @@ constellations are kept in the browser. A drawing that hasn't been named is lost
 
 | Rule | How it's kept |
 |-|-|
-| Stars are never added or moved. | The sky is a constant, and a constellation holds only its stars' numbers. A test pins the sky with a checksum, and others find the stars where they should be on the canvas. |
-| No star belongs to two constellations. | **Proved** of every atlas. One that's read from storage is checked, and isn't used if it breaks this. |
+| Stars are never added or moved. | The sky is a constant, and a constellation holds only its stars' numbers. The painting is **tested**: every spot on the night, the chart and the plates is one of the sky's stars, and every star in view is painted. A checksum pins the sky itself. |
+| No star belongs to two constellations. | **Proved** of every atlas. One that's read from storage is checked then, and isn't used if it breaks this. |
 | Each corner gets a different star. | **Proved** of every match that a search makes, and of every constellation. |
-| Between equally close fits, the one with brighter stars wins. | **Proved** of the matches that are compared: none is closer than the winner, and none that's as close is brighter. That the search brings every possible winner to be compared, though it gives up early on poor fits, is only tested, against a plain search of part of the sky. |
+| Between equally close fits, the one with brighter stars wins. | **Proved** of the whole search, shortcuts and both sweeps included. Of all the fits that count (see the next section), none is closer than the winner, and none that's as close is brighter. |
 
-It's also proved that a search never uses a star that it was told is taken, that an atlas refuses a
-constellation exactly when one of its stars is taken, and that renaming or removing one leaves the
-rest alone.
+These are proved too:
 
-The rest is only tested. That includes picking the corners, measuring how close a fit is, the
-bending, and what the page shows and does. No test covers how the chart falls on sheets of paper, or
-the pen running dry after 3,000 points. Browsers have no lock on their storage, so if two tabs save
-within a few milliseconds, one change may be lost.
+- The winner is one of the fits that count, and uses no star that the search was told is taken. A
+  search ends with nothing only if there's no fit at all.
+- A fit among the named figures can win only if open sky has nothing that's 85% alike, and then
+  every such fit is in the running.
+- A match's likeness is measured from its own stars and the figure's corners, in a search and for a
+  plate's caption.
+- An atlas refuses a constellation exactly when one of its stars is taken, and renaming or removing
+  one leaves the rest alone.
+- A drawing never has more than 3,000 points. The pen isn't dry until it has that many, and keeps
+  the stroke that it ran dry in.
+
+**Where the proofs stop.** The search's claims use the same arithmetic as its code for how alike a
+fit is and where a corner should fall. That this arithmetic is the least-squares fit is only tested,
+against a plain version that shares none of it. So are the facts that a search comes to an end, and
+that the page gives it the atlas's stars and circles and shows its winner. No proof reaches a canvas.
+
+**Checked as it runs:** a figure has 2 to 14 corners, a name has 1 to 40 characters, an idea fits in
+the pen, and a winner is asked for only once the search is over.
+
+**Only tested:** picking the corners, the bending, and all that the page shows and does.
+
+- test/stars.mjs reads every pixel of five views of the night, an empty and a filled chart, and 14
+  plates. It hides lines and words to do that, and doesn't look while the view is swinging. It would
+  miss a false star that's within a real one's glow.
+- test/paper.mjs prints to PDF on A4, Letter and A5, both ways up. The chart is whole and alone on
+  the first sheet, and the plates follow in rows of three, each on one sheet with its words.
+- test/pen.mjs runs the pen dry on the page, undoes that, and finds and names the fullest drawing.
+
+Browsers have no lock on their storage, so if two tabs save within a few milliseconds, one change
+may be lost.
 
 ## What the brief left open
 
@@ -50,21 +75,28 @@ within a few milliseconds, one change may be lost.
 - **Brighter** means a greater total of the stars' brightnesses.
 - **The best match found** may not be the best there is. The search puts the two corners that are
   farthest apart on every pair of free stars that's 190 to 330 apart, in a sky that's 2,000 across.
-  Each other corner takes the nearest free star, if there's one within 45. A figure is never
-  mirrored.
+  Each other corner in turn takes the nearest free star, if there's one within 45. Those are the
+  fits that count, so a brighter star that's a little further from a corner isn't tried, even if the
+  likeness would round to the same percent. A figure is never mirrored.
 - **A new figure keeps clear of the named ones,** so that the chart can be read. Only if open sky has
-  nothing that's 85% alike does the search look among them, and it still shares no star.
+  nothing that's 85% alike does the search look among them, and it still shares no star. Keeping clear
+  goes by circles: one round each named figure's stars, and one as wide as the new figure. A corner
+  can stick out of that one, so two figures may still overlap a little.
 - **A figure has 2 to 14 corners.** A curve gets a few along it, and a dot such as an eye gets one
   if there's one to spare.
 
 ## The code
 
-It's all in site/src.
+The page is all in site/src.
 
 - rules/ has no vars or views, and has all the claims. A drawing goes through `figure` and
   `corners`, then `search`, `fit` and `matches`, and then `warp` and `hatching`, and ends in `atlas`.
+  `drawing` has the pen, `candidates` says which fits count, and rules/proofs/ has the lemmas.
 - state/ has what changes: the sketch, the hunt for it, the view and the saved atlas.
 - paint/ draws on canvases, and views/ has the markup and the handlers.
+
+The scripts in test/ drive Chromium themselves, and get the sky and a sample atlas from
+fixtures/facts.stet. proofs/found/ holds proofs that took the prover a long search.
 
 Of Stet's parts, it uses the look, icons, dialog, toasts, tooltips, shortcuts, extra/gestures and
 extra/undo. It leaves out extra/zoomable, which magnifies a finished picture and can't turn it,
