@@ -22,6 +22,12 @@ test "a square has four corners and four sides, even if it's begun halfway along
   }
 }
 
+test "a square that's drawn in 24 short strokes has four corners and four sides" {
+  outline = geometry.subdivided(path([(0, 0), (60, 0), (60, 60), (0, 60), (0, 0)]), 10.0)
+  square = figure_of(List.filled_by(24, i => outline[i..i + 2].list()))
+  expect has_corners(square, square_corners) and square.lines.size == 4
+}
+
 test "a shaky hand adds no corners" {
   outline = geometry.subdivided(path([(0, 0), (300, 0), (300, 300), (0, 300), (0, 9)]), 4.0)
   shaky = List.filled_by(outline.size, i => outline[i] + geometry.polar(3.0, F64(i) * 0.7))
