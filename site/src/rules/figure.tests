@@ -1,4 +1,6 @@
 import math { tau }
+import random
+import ./geometry { polar }
 import ./helpers { figure_of, path }
 import ./samples { Sample }
 
@@ -26,6 +28,38 @@ test "a square that's drawn in 24 short strokes has four corners and four sides"
   outline = geometry.subdivided(path([(0, 0), (60, 0), (60, 60), (0, 60), (0, 0)]), 10.0)
   square = figure_of(List.filled_by(24, i => outline[i..i + 2].list()))
   expect has_corners(square, square_corners) and square.lines.size == 4
+}
+
+// Cuts a path into strokes that overlap a little, meet or leave a small gap, and that are drawn in
+// any order and either direction.
+fn in_pieces(points: [Point], edit rng: random.Rng) -> List<List<Point>> {
+  longest = rng.between(8, 100)
+  var strokes = List<List<Point>>(), from = 0
+  while from < points.size {
+    to = from + rng.between(8, longest)
+    stroke = points[from..min(to, points.size)]
+    strokes.push(if rng.chance(0.5) { stroke.reversed() } else { stroke.list() })
+    from = to + rng.between(-2, 2)
+  }
+
+  rng.shuffle(edit strokes)
+  strokes
+}
+
+test "a shape has its own corners and sides, wherever the pen was lifted" (seed: u32) {
+  var rng = random.new(seed)
+  (count, turn) = (rng.between(3, 6), tau * rng.float())
+  shape = List.filled_by(count, i => polar(500.0, turn + tau * F64(i) / F64(count)))
+  drawing = in_pieces(geometry.subdivided(shape + [shape[0]], 10.0), edit rng)
+  Tracing { figure, pose } = trace(drawing, 1.0) else panic("a shape is a figure")
+  expect figure.corners.size == count and figure.lines.size == count
+  for i in 0..count {
+    side = [shape[i], shape[(i + 1) % count]]
+    expect figure.lines.any(((from, to)) => {
+      ends = [pose.place(figure.corners[from]), pose.place(figure.corners[to])]
+      side.all(corner => ends.any(end => end.distance(corner) < 35.0))
+    })
+  }
 }
 
 test "a shaky hand adds no corners" {
