@@ -82,16 +82,16 @@ may be lost.
   nothing that's 85% alike does the search look among them, and it still shares no star. Keeping clear
   goes by circles: one round each named figure's stars, and one as wide as the new figure. A corner
   can stick out of that one, so two figures may still overlap a little.
-- **A figure has 2 to 14 corners.** A curve gets a few along it, and a dot such as an eye gets one
-  if there's one to spare.
+- **A figure has 2 to 14 corners.** Strokes whose ends meet, or nearly do, count as one. A curve
+  gets a few corners along it, and a dot such as an eye gets one if there's one to spare.
 
 ## The code
 
 The page is all in site/src.
 
-- rules/ has no vars or views, and has all the claims. A drawing goes through `figure` and
-  `corners`, then `search`, `fit` and `matches`, and then `warp` and `hatching`, and ends in `atlas`.
-  `drawing` has the pen, `candidates` says which fits count, and rules/proofs/ has the lemmas.
+- rules/ has no vars or views, and has all the claims. A drawing goes through `figure`, `outlines`
+  and `corners`, then `search`, `fit` and `matches`, and then `warp` and `hatching`, and ends in
+  `atlas`. `drawing` has the pen, `candidates` says which fits count, and rules/proofs/ has the lemmas.
 - state/ has what changes: the sketch, the hunt for it, the view and the saved atlas.
 - paint/ draws on canvases, and views/ has the markup and the handlers.
 

@@ -72,7 +72,7 @@ test "a touch that's interrupted, or that turns into a pinch, leaves no mark" {
 test "an idea draws itself, and can be rubbed out halfway" {
   tab = open_page()
   tab.click("Boat")
-  expect advice(tab).starts_with("10 corners")
+  expect advice(tab).starts_with("9 corners")
   wait(500ms)
   tab.click("Rub it out")
   wait(2s)

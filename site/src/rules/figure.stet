@@ -2,6 +2,7 @@
 import json { Json }
 import ./corners { Line }
 import ./geometry { Bounds, Point, Pose }
+import ./outlines
 
 // A figure is centered on the origin, and this is the length of its longer side.
 pub const size = 1000.0
@@ -40,10 +41,11 @@ pub fn trace(drawing: [List<Point>], least_size: F64) -> Tracing? {
   strokes = drawing
     .filter(stroke => not stroke.is_empty())
     .map(stroke => thinned(stroke.map(point => rounded(to_pad.place(point)))))
-  points = corners.pick(strokes)
+  unbroken = outlines.of(strokes)
+  points = corners.pick(unbroken)
   if points.size < 2 { return none }
   Tracing {
-    figure: Figure { lines: corners.join(strokes, points), strokes, corners: points },
+    figure: Figure { lines: corners.join(unbroken, points), strokes, corners: points },
     pose,
   }
 }

@@ -68,7 +68,7 @@ test "an idea comes with a name, and going back to it saves nothing" {
   find_it(tab)
   expect tab.value("Its name") == "The Boat"
   tab.click("Back to my drawing")
-  expect advice(tab).starts_with("10 corners") and saved_names(tab) == []
+  expect advice(tab).starts_with("9 corners") and saved_names(tab) == []
 }
 
 test "when two tabs find the same stars, the second to name them has to look again" {

@@ -46,8 +46,8 @@ test "each constellation is on the chart where its stars are, and upright on its
   tab = open_with(saved, chart_address)
   expect tab.texts(css("h3")) == ["Pot", "Puss"]
   expect tab.texts(css("li p")) == [
-    "12 stars, 95% alike. The brightest is Eshun.",
-    "14 stars, 94% alike. The brightest is Galorax.",
+    "12 stars, 95% alike. The brightest is Halinoth.",
+    "14 stars, 94% alike. The brightest is Esharam.",
   ]
   for i, constellation in saved.constellations {
     expect is_charted(tab, constellation)
