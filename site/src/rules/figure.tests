@@ -92,6 +92,13 @@ test "a circle has no corners, so it gets a ring of them" {
   expect 6 <= circle.corners.size <= 12 and circle.lines.size == circle.corners.size
 }
 
+test "a ring of 24 dots has corners all the way round" {
+  ring = figure_of(List.filled_by(24, i => [polar(500.0, tau * F64(i) / 24.0)].list()))
+  for stroke in ring.strokes {
+    expect ring.corners.any(corner => corner.distance(stroke[0]) < 140.0)
+  }
+}
+
 test "nothing, a dot and a speck aren't figures" {
   expect trace([], 1.0) is none
   expect trace([path([(3, 3)])], 1.0) is none
