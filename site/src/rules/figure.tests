@@ -99,6 +99,19 @@ test "a ring of 24 dots has corners all the way round" {
   }
 }
 
+// A dot, a dash or a wedge in each of many squares of a grid, in any order.
+test "a drawing with too many corners has no part that's far from them all" (seed: u32) {
+  var rng = random.new(seed)
+  var places = List.filled_by(25, i => Point { x: F64(i % 5), y: F64(i / 5) } * 200.0)
+  rng.shuffle(edit places)
+  mark = path([(0, 0), (0, 125), (125, 60)])[..rng.between(1, 3)].list()
+  figure = figure_of(places[..rng.between(15, 25)].map(place => mark.map(point => place + point)))
+  expect figure.corners.size == 14
+  for point in figure.strokes.flat_map(stroke => stroke) {
+    expect figure.corners.any(corner => corner.distance(point) < size / 3.0)
+  }
+}
+
 test "nothing, a dot and a speck aren't figures" {
   expect trace([], 1.0) is none
   expect trace([path([(3, 3)])], 1.0) is none
