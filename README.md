@@ -83,7 +83,8 @@ may be lost.
   goes by circles: one round each named figure's stars, and one as wide as the new figure. A corner
   can stick out of that one, so two figures may still overlap a little.
 - **A figure has 2 to 14 corners.** Strokes whose ends meet, or nearly do, count as one. A curve
-  gets a few corners along it, and a dot such as an eye gets one if there's one to spare.
+  gets a few corners along it, and a dot such as an eye gets one if there's one to spare. If there
+  are too many corners, those that are kept are spread over the whole drawing.
 
 ## The code
 

@@ -16,13 +16,30 @@ data Bend { point: Point, depth: F64 }
 // The two corners that are farthest apart come first.
 pub fn pick(strokes: [List<Point>]) -> List<Point> {
   var corners = List<Point>()
-  for bend in strokes.flat_map(stroke => bends(stroke)).sorted_by(bend => -bend.depth) {
-    has_room = corners.all(corner => corner.distance(bend.point) >= spacing)
-    if has_room and corners.size < max_count { corners.push(bend.point) }
-  }
-
+  add_corners(edit corners, strokes.flat_map(stroke => bends(stroke)))
   put_widest_pair_first(edit corners)
   corners
+}
+
+// Of bends that crowd each other, the deepest is kept. If that leaves too many, they're shared out
+// over the whole drawing.
+fn add_corners(edit corners: List<Point>, offered: [Bend]) {
+  var spaced = List<Bend>()
+  for bend in offered.sorted_by(it => -it.depth) {
+    if spaced.all(other => other.point.distance(bend.point) >= spacing) { spaced.push(bend) }
+  }
+
+  if corners.size + spaced.size <= max_count { return corners.extend(spaced.map(it => it.point)) }
+  while corners.size < max_count {
+    best = spaced.max_by(bend => worth(bend, corners)) else panic("there are too many bends")
+    corners.push(best.point)
+  }
+}
+
+// A bend is worth more the further it is from every corner, and its depth can double that.
+fn worth(bend: Bend, corners: [Point]) -> F64 {
+  gap = corners.map(corner => corner.distance(bend.point)).min() else return bend.depth
+  gap + min(bend.depth, gap)
 }
 
 // Straightens the stroke one point at a time, always where that changes it least, and notes how
