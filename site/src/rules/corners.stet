@@ -16,16 +16,20 @@ data Bend { point: Point, depth: F64 }
 // The two corners that are farthest apart come first.
 pub fn pick(strokes: [List<Point>]) -> List<Point> {
   var corners = List<Point>()
-  add_corners(edit corners, strokes.flat_map(stroke => bends(stroke)))
+  add_corners(edit corners, strokes.filter(stroke => not is_dot(stroke)))
+
+  // A dot, such as an eye, is worth a star if there's one to spare.
+  add_corners(edit corners, strokes.filter(stroke => is_dot(stroke)))
   put_widest_pair_first(edit corners)
   corners
 }
 
 // Of bends that crowd each other, the deepest is kept. If that leaves too many, they're shared out
 // over the whole drawing.
-fn add_corners(edit corners: List<Point>, offered: [Bend]) {
+fn add_corners(edit corners: List<Point>, strokes: [List<Point>]) {
   var spaced = List<Bend>()
-  for bend in offered.sorted_by(it => -it.depth) {
+  for bend in strokes.flat_map(stroke => bends(stroke)).sorted_by(it => -it.depth) {
+    if corners.any(corner => corner.distance(bend.point) < spacing) { continue }
     if spaced.all(other => other.point.distance(bend.point) >= spacing) { spaced.push(bend) }
   }
 
@@ -46,9 +50,7 @@ fn worth(bend: Bend, corners: [Point]) -> F64 {
 // deep a bend was lost each time.
 fn bends(stroke: [Point]) -> List<Bend> {
   bounds = Bounds.around(stroke)
-
-  // A dot, such as an eye, is worth a star if there's one to spare.
-  if bounds.longer_side() < spacing { return [Bend { point: bounds.middle(), depth: spacing }] }
+  if is_dot(stroke) { return [Bend { point: bounds.middle(), depth: spacing }] }
 
   // A loop has no ends, so the place where the pen began is no more of a corner than any other.
   ends = if is_loop(stroke) { 0 } else { 1 }
@@ -65,6 +67,7 @@ fn bends(stroke: [Point]) -> List<Bend> {
   found + left.map(point => Bend { point, depth: bounds.longer_side() })
 }
 
+fn is_dot(stroke: [Point]) -> Bool { Bounds.around(stroke).longer_side() < spacing }
 fn is_loop(stroke: [Point]) -> Bool { stroke[0].distance(stroke[stroke.size - 1]) < spacing }
 
 fn neighbors(path: [Point], at: Int) -> (Point, Point) {
