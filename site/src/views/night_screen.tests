@@ -2,7 +2,8 @@ import test_tabs { BrowserTab, css }
 import ../rules/artwork { Artwork }
 import ../rules/atlas { Atlas, Constellation }
 import ../rules/camera
-import ../steps { draw, find_it, is_lit, kite, kite_in, next_frame, open_page }
+import ../rules/helpers { figure_of, path }
+import ../steps { best_match, draw, find_it, is_lit, kite, kite_in, next_frame, open_page }
 
 with test_tabs
 
@@ -27,4 +28,22 @@ test "on a phone that's on its side, the controls hide none of the kite's stars"
   draw(tab, kite)
   find_it(tab)
   expect_in_view(tab, kite_in(Atlas()), 667, 320)
+}
+
+// A square reaches as far as any figure does, in every direction.
+test "the controls hide no star of a find, on any screen, held either way" {
+  set_time_limit(120s)
+  spots = [(440, 120), (840, 120), (840, 520), (440, 520), (440, 120)]
+  figure = figure_of([path(spots)])
+  square = Constellation("Square", figure, best_match(figure, Atlas()))
+  tab = open_page()
+  draw(tab, spots)
+  find_it(tab)
+  for (short, long) in [(320, 568), (360, 640), (390, 844), (768, 1024), (1080, 1920)] {
+    // The browser's own bars may take some of the height.
+    for bars in [0, 70] {
+      expect_in_view(tab, square, short, long - bars)
+      expect_in_view(tab, square, long, short - bars)
+    }
+  }
 }
