@@ -10,6 +10,9 @@ pub const pane_size = 1000.0
 const least_span = 160.0
 const greatest_span = 2300.0
 
+// While a find is shown, the controls take this many pixels however short the window is.
+const controls_height = 130.0
+
 // `span` is how much of the sky fits across the pane.
 pub data Camera { center: Point = Point {}, span: F64, turn: F64 = 0.0 }
 
@@ -45,7 +48,7 @@ pub fn Camera.dragged(self, from: Point, to: Point, magnification: F64) -> Camer
 
 // From the pane to the pixels of a window, leaving room for the controls along the bottom.
 pub fn pane_in(width: F64, height: F64) -> Pose {
-  clear_height = height - min(150.0, height / 4.0)
+  clear_height = height - (height / 4.0).clamp(controls_height, 150.0)
   Pose {
     axis: Point { x: max(min(width, clear_height), 1.0) / pane_size },
     origin: Point { x: width / 2.0, y: clear_height / 2.0 },
