@@ -1,6 +1,6 @@
 import json
-import test_tabs { BrowserTab, css, open_blank_tab }
-import ../steps { atlas_of, find_it, next_frame, saved_names }
+import test_tabs { BrowserTab, css, open_blank_tab, wait }
+import ../steps { atlas_of, find_it, next_frame, open_with, saved_names }
 
 with test_tabs
 
@@ -19,5 +19,17 @@ test "a chart that can't be read isn't replaced without a word" {
   tab.click("Name it")
   tab.click("Star chart 1")
   expect saved_names(tab) == ["The Boat"] and tab.stored(:local, "atlas.unread") == damaged
+  expect is_warned(tab)
+}
+
+test "damage is reported on any screen, whenever it's met, and the warning doesn't fade" {
+  set_time_limit(120s)
+  whole = atlas_of(["Pot"])
+  tab = open_with(whole, each("/", "/?view=chart"))
+  expect not is_warned(tab)
+  tab.store(:local, "atlas", json.encode(whole).first_bytes(100))
+  if each(false, true) { tab.reload() }
+  tab.set_frame_rate(1)
+  wait(20s)
   expect is_warned(tab)
 }
