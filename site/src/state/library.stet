@@ -8,7 +8,17 @@ live saved = storage.slot("atlas", Atlas())
 
 pub live current = @saved.value
 pub live count = @current.constellations.size
-pub live is_unreadable = @saved.is_unreadable
+
+// The next save replaces what couldn't be read, so the warning stays until it's dismissed.
+task warn_of_damage {
+  run while @saved.is_unreadable
+
+  toasts.show(
+    "The chart that was saved in this browser couldn't be read, so this is a new one.",
+    kind: :warning,
+    duration: 0s,
+  )
+}
 
 pub data Entry { constellation: Constellation, artwork: Artwork }
 

@@ -27,11 +27,6 @@ pub view AtlasScreen() {
     <Chart/>
     <section class.unfilled={library.count == 0}>
       <h2>"The constellations"</h2>
-      if library.is_unreadable {
-        <p class="alert warning">
-          "The chart that was saved in this browser couldn't be read, so this is a new one."
-        </p>
-      }
       if library.count == 0 {
         <p>
           "None has a name yet. Go back to the tent, draw something and find it, and it will be engraved here."

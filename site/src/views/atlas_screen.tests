@@ -84,9 +84,9 @@ test "the chart can be saved as a picture" {
 
 test "a damaged atlas is reported, and isn't shown" {
   tab = open_page(address: chart_address)
-  expect not tab.is_visible(css(".alert"))
+  expect not tab.is_visible(css(".toast"))
   tab.store(:local, "atlas", `{"constellations":[{"name":"Odd","stars":[1,1]}]}`)
-  expect tab.has_text(css(".alert"), "couldn't be read") and tab.count(css("li")) == 0
+  expect tab.has_text(css(".toast"), "couldn't be read") and tab.count(css("li")) == 0
 }
 
 test "renaming refuses a blank name, and Cancel keeps the old one" {
