@@ -32,12 +32,12 @@ constellations are kept in the browser. A drawing that hasn't been named is lost
 | Stars are never added or moved. | The sky is a constant, and a constellation holds only its stars' numbers. The painting is **tested**: every spot on the night, the chart and the plates is one of the sky's stars, and every star in view is painted. A checksum pins the sky itself. |
 | No star belongs to two constellations. | **Proved** of every atlas. One that's read from storage is checked then, and isn't used if it breaks this. |
 | Each corner gets a different star. | **Proved** of every match that a search makes, and of every constellation. |
-| Between equally close fits, the one with brighter stars wins. | **Proved** of the whole search, shortcuts and both sweeps included. Of all the fits that count (see the next section), none is closer than the winner, and none that's as close is brighter. |
+| Between equally close fits, the one with brighter stars wins. | **Proved** among the fits that count: none is closer than the winner, and none that's as close is brighter. Not every fit counts, so the sky may hold a brighter one (see the next section). |
 
 These are proved too:
 
 - The winner is one of the fits that count, and uses no star that the search was told is taken. A
-  search ends with nothing only if there's no fit at all.
+  search ends with nothing only if no fit counts.
 - A fit among the named figures can win only if open sky has nothing that's 85% alike, and then
   every such fit is in the running.
 - A match's likeness is measured from its own stars and the figure's corners, in a search and for a
@@ -64,8 +64,10 @@ the pen, and a winner is asked for only once the search is over.
   the first sheet, and the plates follow in rows of three, each on one sheet with its words.
 - test/pen.mjs runs the pen dry on the page, undoes that, and finds and names the fullest drawing.
 
-Browsers have no lock on their storage, so if two tabs save within a few milliseconds, one change
-may be lost.
+**How a named constellation can be lost.** Browsers have no lock on their storage, so if two tabs
+save within a few milliseconds, one change may be lost. A browser that's killed may lose what was
+named just before. If any of the saved chart is damaged, the page says so and starts a new one. The
+old text is then kept in the browser under "atlas.unread", but the page can't bring it back.
 
 ## What the brief left open
 
@@ -77,7 +79,8 @@ may be lost.
   farthest apart on every pair of free stars that's 190 to 330 apart, in a sky that's 2,000 across.
   Each other corner in turn takes the nearest free star, if there's one within 45. Those are the
   fits that count, so a brighter star that's a little further from a corner isn't tried, even if the
-  likeness would round to the same percent. A figure is never mirrored.
+  likeness would round to the same percent. That's common: in 40 searches for the five ideas, changing
+  one star would have made 17 winners brighter or closer. A figure is never mirrored.
 - **A new figure keeps clear of the named ones,** so that the chart can be read. Only if open sky has
   nothing that's 85% alike does the search look among them, and it still shares no star. Keeping clear
   goes by circles: one round each named figure's stars, and one as wide as the new figure. A corner
