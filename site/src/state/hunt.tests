@@ -126,3 +126,15 @@ test "when nearly every star is taken, the page says so and gives back the drawi
   expect becomes_true(30s, () => advice(tab).starts_with("14 corners"))
   expect tab.has_text(css(".toast"), "Too few stars are left")
 }
+
+test "the Rocket joins a brighter star that fits as well as its faint neighbor" {
+  set_time_limit(120s)
+  tab = open_page()
+  tab.click("Rocket")
+  find_it(tab)
+  expect advice(tab).contains(" 95% alike.")
+  tab.click("Name it")
+  [rocket] = saved_atlas(tab).constellations else panic("one was named")
+  expect rocket.stars.has(1674) and not rocket.stars.has(2589)
+  expect rocket.stars.sum(sky.brightness) == 57
+}
