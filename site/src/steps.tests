@@ -5,7 +5,7 @@ import ./rules/atlas { Atlas, Constellation, Name }
 import ./rules/figure { Figure }
 import ./rules/fit { Fit }
 import ./rules/geometry { Point, Pose }
-import ./rules/helpers { figure_of, leader_of, path }
+import ./rules/helpers { figure_of, find_of, path }
 import ./rules/matches { Match }
 import ./rules/samples { Sample }
 import ./rules/search { Search }
@@ -82,7 +82,7 @@ pub fn kite_in(atlas: Atlas) -> Constellation {
 }
 
 pub fn best_match(figure: Figure, atlas: Atlas) -> Match {
-  leader_of(Search(figure, atlas.taken(), atlas.constellations.map(it => it.circle())))
+  find_of(Search(figure, atlas.taken(), atlas.constellations.map(it => it.circle())))
 }
 
 // Where a constellation's stars are in the window, when it's upright and fills the pane.

@@ -19,3 +19,8 @@ pub fn finished(take begun: Search) -> Search {
 pub fn leader_of(take begun: Search) -> Match {
   finished(begun).winner() else panic("the search found nothing")
 }
+
+// What the page shows for this search.
+pub fn find_of(take begun: Search) -> Match {
+  finished(begun).winner() else panic("the search found nothing")
+}

@@ -41,20 +41,26 @@ pub fn fits(corners: [Point], free: [StarId], others: [Circle]) -> List<Found> {
   var found = List<Found>()
   for first in free {
     for second in free {
-      width = sky.position(first).distance(sky.position(second))
-      if not 190.0 <= width <= 330.0 { continue }
+      if not 190.0 <= width([first, second]) <= 330.0 { continue }
       stars = completed([first, second], corners, free) else continue
-      center = laid_over(corners[..2], [sky.position(first), sky.position(second)]).origin
-      found.push(Found {
-        likeness: likeness(corners, stars.map(sky.position)).round().to_int_clamped(),
-        brightness: stars.sum(sky.brightness),
-        is_clear: others.all(other => other.center.distance(center) >= other.radius + width / 2.0),
-        stars,
-      })
+      found.push(measured(stars, corners, others))
     }
   }
 
   found
+}
+
+fn width(stars: [StarId]) -> F64 { sky.position(stars[0]).distance(sky.position(stars[1])) }
+
+pub fn measured(stars: [StarId], corners: [Point], others: [Circle]) -> Found {
+  center = laid_over(corners[..2], stars[..2].map(sky.position)).origin
+  radius = width(stars) / 2.0
+  Found {
+    stars: stars.list(),
+    likeness: likeness(corners, stars.map(sky.position)).round().to_int_clamped(),
+    brightness: stars.sum(sky.brightness),
+    is_clear: others.all(other => other.center.distance(center) >= other.radius + radius),
+  }
 }
 
 fn completed(take stars: List<StarId>, corners: [Point], free: [StarId]) -> List<StarId>? {
@@ -76,4 +82,24 @@ pub fn winners(all: [Found]) -> List<Found> {
   close = eligible.filter(it => it.likeness == closest)
   brightest = close.map(it => it.brightness).max()
   close.filter(it => it.brightness == brightest)
+}
+
+// Makes the best change until none is better. A tie goes to the earliest corner, and then to the
+// earliest of the free stars.
+pub fn polished(winner: Found, corners: [Point], free: [StarId], others: [Circle]) -> Found {
+  var best = copy winner
+  loop {
+    before = copy best.stars
+    for corner in 0..corners.size {
+      for star in free.filter(it => not before.has(it)) {
+        stars = List.filled_by(before.size, i => if i == corner { star } else { before[i] })
+        changed = measured(stars, corners, others)
+        is_allowed = 190.0 <= width(stars) <= 330.0 and (changed.is_clear or not winner.is_clear)
+        is_better = (changed.likeness, changed.brightness) > (best.likeness, best.brightness)
+        if is_allowed and is_better { best = changed }
+      }
+    }
+
+    if best.stars == before { return best }
+  }
 }

@@ -1,5 +1,5 @@
 import random
-import ./helpers { figure_of, finished, leader_of, path }
+import ./helpers { figure_of, find_of, finished, leader_of, path }
 import ./plain
 import ./samples { Sample }
 
@@ -16,15 +16,23 @@ fn search_among(free: [StarId], figure: Figure, others: [Circle]) -> Search {
   finished(Search(figure, Set.of(every_star.filter(star => not free.has(star))), others.list()))
 }
 
+// The winner is the plain search's, and what's shown is that after every change that betters it.
 fn expect_plain_winner(free: [StarId], figure: Figure, others: [Circle]) {
   winners = plain.winners(plain.fits(figure.corners, free, others))
-  match search_among(free, figure, others).winner() {
+  search = search_among(free, figure, others)
+  match search.winner() {
     none => expect winners == []
-    some(found) => expect winners.any(
-      it => (it.stars, it.likeness, it.brightness)
-        == (found.stars, found.likeness, found.brightness)
-    )
+    some(winner) => {
+      start = plain.measured(winner.stars, figure.corners, others)
+      expect winners.has(start) and is_same(winner, start)
+      expect is_same(find_of(search), plain.polished(start, figure.corners, free, others))
+    }
   }
+}
+
+fn is_same(found: Match, expected: plain.Found) -> Bool {
+  (found.stars, found.likeness, found.brightness)
+    == (expected.stars, expected.likeness, expected.brightness)
 }
 
 const drawings = [

@@ -1,6 +1,6 @@
 import test_tabs { becomes_true, css, wait }
 import ../rules/atlas { Atlas, Constellation }
-import ../rules/helpers { figure_of, leader_of, path }
+import ../rules/helpers { figure_of, find_of, path }
 import ../rules/matches { Match }
 import ../rules/samples { Sample }
 import ../rules/search { Search }
@@ -38,7 +38,7 @@ test "a new figure keeps clear of the others, though its best stars are among th
   saved = atlas_of(["A", "B", "C", "D", "E", "F", "G", "H", "I", "J"])
   pot = figure_of(Sample.teapot.strokes())
   clear = best_match(pot, saved)
-  expect clear != leader_of(Search(pot, saved.taken(), []))
+  expect clear != find_of(Search(pot, saved.taken(), []))
   tab = open_with(saved, "/")
   tab.click("Teapot")
   find_it(tab)
