@@ -32,12 +32,15 @@ constellations are kept in the browser. A drawing that hasn't been named is lost
 | Stars are never added or moved. | The sky is a constant, and a constellation holds only its stars' numbers. The painting is **tested**: every spot on the night, the chart and the plates is one of the sky's stars, and every star in view is painted. A checksum pins the sky itself. |
 | No star belongs to two constellations. | **Proved** of every atlas. One that's read from storage is checked then, and isn't used if it breaks this. |
 | Each corner gets a different star. | **Proved** of every match that a search makes, and of every constellation. |
-| Between equally close fits, the one with brighter stars wins. | **Proved** among the fits that count: none is closer than the winner, and none that's as close is brighter. Not every fit counts, so the sky may hold a brighter one (see the next section). |
+| Between equally close fits, the one with brighter stars wins. | **Proved** among the fits that count, and those that are one allowed change from the find: none is closer than the find, and none that's as close is brighter. The sky may still hold a better fit that's further off (see the next section). |
 
 These are proved too:
 
 - The winner is one of the fits that count, and uses no star that the search was told is taken. A
   search ends with nothing only if no fit counts.
+- The find, which is the winner after its changes, is no worse than the winner, and uses no taken
+  star either. Its two farthest corners are 190 to 330 apart, and it keeps clear if the winner did.
+  Each change is the best that there is, and the changes come to an end.
 - A fit among the named figures can win only if open sky has nothing that's 85% alike, and then
   every such fit is in the running.
 - A match's likeness is measured from its own stars and the figure's corners, in a search and for a
@@ -49,8 +52,9 @@ These are proved too:
 
 **Where the proofs stop.** The search's claims use the same arithmetic as its code for how alike a
 fit is and where a corner should fall. That this arithmetic is the least-squares fit is only tested,
-against a plain version that shares none of it. So are the facts that a search comes to an end, and
-that the page gives it the atlas's stars and circles and shows its winner. No proof reaches a canvas.
+against a plain version that shares none of it. So are the facts that a search comes to an end, that
+tied changes are settled as it says below, and that the page gives the search the atlas's stars and
+circles and shows its find. No proof reaches a canvas.
 
 **Checked as it runs:** a figure has 2 to 14 corners, a name has 1 to 40 characters, an idea fits in
 the pen, and a winner is asked for only once the search is over.
@@ -78,13 +82,17 @@ old text is then kept in the browser under "atlas.unread", but the page can't br
 - **The best match found** may not be the best there is. The search puts the two corners that are
   farthest apart on every pair of free stars that's 190 to 330 apart, in a sky that's 2,000 across.
   Each other corner in turn takes the nearest free star, if there's one within 45. Those are the
-  fits that count, so a brighter star that's a little further from a corner isn't tried, even if the
-  likeness would round to the same percent. That's common: in 40 searches for the five ideas, changing
-  one star would have made 17 winners brighter or closer. A figure is never mirrored.
+  fits that count, and the best of them is the winner. A figure is never mirrored.
+- **The winner's stars are then changed,** one at a time, to make the find that's shown and saved. A
+  change gives any one corner a free star that isn't in the figure, from anywhere in the sky. It's
+  allowed if the two farthest corners' stars stay 190 to 330 apart, and if the figure still keeps
+  clear when the winner did. The best change is made (closest, then brightest) until none is better.
+  A tie goes to the earlier corner, and then to the star with the lower number. Two stars are never
+  changed at once.
 - **A new figure keeps clear of the named ones,** so that the chart can be read. Only if open sky has
-  nothing that's 85% alike does the search look among them, and it still shares no star. Keeping clear
-  goes by circles: one round each named figure's stars, and one as wide as the new figure. A corner
-  can stick out of that one, so two figures may still overlap a little.
+  nothing that's 85% alike, before any change, does the search look among them, and it still shares
+  no star. Keeping clear goes by circles: one round each named figure's stars, and one as wide as the
+  new figure. A corner can stick out of that one, so two figures may still overlap a little.
 - **A figure has 2 to 14 corners.** Strokes whose ends meet, or nearly do, count as one. A curve
   gets a few corners along it, and a dot such as an eye gets one if there's one to spare. If there
   are too many corners, those that are kept are spread over the whole drawing.
@@ -94,8 +102,9 @@ old text is then kept in the browser under "atlas.unread", but the page can't br
 The page is all in site/src.
 
 - rules/ has no vars or views, and has all the claims. A drawing goes through `figure`, `outlines`
-  and `corners`, then `search`, `fit` and `matches`, and then `warp` and `hatching`, and ends in
-  `atlas`. `drawing` has the pen, `candidates` says which fits count, and rules/proofs/ has the lemmas.
+  and `corners`, then `search`, `anchors`, `fit`, `matches` and `polish`, and then `warp` and
+  `hatching`, and ends in `atlas`. `drawing` has the pen, `candidates` says which fits count and
+  which changes are allowed, and rules/proofs/ has the lemmas.
 - state/ has what changes: the sketch, the hunt for it, the view and the saved atlas.
 - paint/ draws on canvases, and views/ has the markup and the handlers.
 

@@ -3,7 +3,7 @@
 import ./fit
 import ./free_stars { is_nearest }
 import ./geometry { Circle, Point }
-import ./matches { Match, likeness_of }
+import ./matches { Match, are_different, likeness_of }
 import ./sky { StarId }
 
 // The two widest corners are on free stars that are 190 to 330 apart, and each other corner is on
@@ -75,4 +75,43 @@ pub spec fn cannot_beat(stars: [StarId], corners: [Point], winner: Match?) -> Bo
     and if likeness_of(corners, stars) == best.likeness {
       stars.sum(star => sky.stars[star].brightness) <= best.brightness
     }
+}
+
+// What a change has to leave true: each corner has a free star of its own, the two widest are 190
+// to 330 apart, and the figure is clear of the circles that it has to avoid.
+pub spec fn is_allowed(
+  stars: [StarId],
+  corners: [Point],
+  taken: Set<StarId>,
+  avoided: [Circle],
+) -> Bool {
+  stars.size == corners.size
+    and stars.size >= 2
+    and are_different(stars)
+    and every star in stars { not taken.has(star) }
+    and can_anchor(stars[0], stars[1], taken)
+    and is_clear(stars[0], stars[1], corners, avoided)
+}
+
+// Every corner but this one has the same star in both.
+pub spec fn differ_only_at(corner: Int, stars: [StarId], others: [StarId]) -> Bool {
+  stars.size == others.size and every i in 0..stars.size { i == corner or stars[i] == others[i] }
+}
+
+// No allowed change to one of these stars gives a closer fit than `best`, or one that's as close
+// and brighter. The new star may be anywhere in the sky.
+pub spec fn no_change_beats(
+  stars: [StarId],
+  best: Match,
+  corners: [Point],
+  taken: Set<StarId>,
+  avoided: [Circle],
+) -> Bool {
+  every corner in 0..corners.size {
+    every changed: List<StarId> {
+      if differ_only_at(corner, changed, stars) and is_allowed(changed, corners, taken, avoided) {
+        cannot_beat(changed, corners, best)
+      }
+    }
+  }
 }

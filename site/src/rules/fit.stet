@@ -38,7 +38,7 @@ pub spec fn first_pairs(corners: [Point], stars: [Point], count: Int) -> Fit {
   first_pairs(corners, stars, count - 1).plus(corners[count - 1], stars[count - 1])
 }
 
-fn Fit.plus(self, corner: Point, star: Point) -> Fit {
+pub fn Fit.plus(self, corner: Point, star: Point) -> Fit {
   var next = copy self
   next.add(corner, star)
   next

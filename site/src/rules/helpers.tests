@@ -22,5 +22,5 @@ pub fn leader_of(take begun: Search) -> Match {
 
 // What the page shows for this search.
 pub fn find_of(take begun: Search) -> Match {
-  finished(begun).winner() else panic("the search found nothing")
+  finished(begun).find() else panic("the search found nothing")
 }

@@ -44,7 +44,7 @@ pub fn Match.description(self) -> Text {
   "{@stars.size} stars, {@likeness}% alike. The brightest is {sky.name(brightest)}."
 }
 
-fn Match.beats(self, other: Match) -> Bool {
+pub fn Match.beats(self, other: Match) -> Bool {
   (@likeness, @brightness) > (other.likeness, other.brightness)
 }
 

@@ -1,19 +1,20 @@
 // Searches the sky for a figure. Putting its two widest corners on a pair of stars settles its
 // position, size and turn, so the search tries every pair that's a suitable distance apart. Each
 // further corner then takes the nearest free star to where the corners so far say it should be.
-import ./candidates { can_anchor, cannot_beat, is_candidate, is_clear, is_eligible }
+// Last, the winner is polished.
+import ./anchors { is_good_width }
+import ./candidates {
+  can_anchor, cannot_beat, is_allowed, is_candidate, is_clear, is_eligible, no_change_beats,
+}
 import ./figure { Figure }
 import ./fit { Fit }
 import ./free_stars { FreeStars }
 import ./geometry { Circle, Point, Pose }
 import ./matches { Contest, Match, are_different, likeness_of }
+import ./polish
 import ./sky { StarId }
 
 part proofs/search
-
-// How wide a constellation may be, in a sky that's 2000 across.
-pub const least_width = 190.0
-pub const greatest_width = 330.0
 
 // A figure keeps clear of the others, unless open sky has no match that's this good.
 pub const good_likeness = 85
@@ -98,6 +99,39 @@ pub fn Search.winner(self) -> Match? {
   @contest.leader
 }
 
+// What's shown: the winner, after every change of one star that betters it.
+pub fn Search.find(self) -> Match? {
+  require @is_over()
+  claim (result is none) == (@winner() is none)
+
+  // It keeps clear of the others if the winner did, and no allowed change could better it.
+  claim if result is some(best) and @winner() is some(winner) {
+    spec avoided = if is_clear(winner.stars[0], winner.stars[1], @corners, @others) {
+      @others
+    } else {
+      []
+    }
+
+    is_allowed(best.stars, @corners, @free.taken, avoided)
+      and no_change_beats(best.stars, best, @corners, @free.taken, avoided)
+      and best.likeness == likeness_of(@corners, best.stars)
+  }
+
+  // The changes never cost a child a better fit that the search had found.
+  claim every stars: List<StarId> {
+    if is_eligible(stars, @corners, @free.taken, @others) { cannot_beat(stars, @corners, result) }
+  }
+
+  // Whatever changes are allowed, they leave no corner bare and rob no constellation.
+  claim if result is some(best) {
+    best.stars.size == @corners.size and every star in best.stars { not @free.taken.has(star) }
+  }
+
+  winner = try @winner()
+  is_in_open_sky = anchors.keep_clear(winner.stars[0], winner.stars[1], @corners, @others)
+  polish.polished(winner, @corners, @free.taken, if is_in_open_sky { @others } else { [] })
+}
+
 // Does the part of the search that begins from the next `count` stars. However the search is cut
 // into parts, it finds the same match.
 pub fn Search.advance(edit self, count: Size) {
@@ -144,23 +178,15 @@ fn Search.try_from(edit self, first: StarId) {
   }
 }
 
-fn is_good_width(first: StarId, second: StarId) -> Bool {
-  squared = sky.position(first).squared_distance(sky.position(second))
-  least_width * least_width <= squared <= greatest_width * greatest_width
-}
-
 // Where the figure is when its two widest corners are on these stars.
 pub fn Search.pose_on(self, first: StarId, second: StarId) -> Pose {
-  Fit.of(@corners[..2], [sky.position(first), sky.position(second)]).pose()
+  anchors.pose(first, second, @corners)
 }
 
 fn Search.has_room(self, first: StarId, second: StarId) -> Bool {
   claim result == (not @is_first_sweep or is_clear(first, second, @corners, @others))
 
-  if not @is_first_sweep or @others.is_empty() { return true }
-  center = @pose_on(first, second).origin
-  radius = sky.position(first).distance(sky.position(second)) / 2.0
-  @others.all(other => other.center.distance(center) >= other.radius + radius)
+  not @is_first_sweep or anchors.keep_clear(first, second, @corners, @others)
 }
 
 // Finds stars for the other corners. It gives up once the match could neither beat the leader nor

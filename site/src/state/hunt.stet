@@ -89,7 +89,7 @@ action look_for(tracing: Tracing) {
   others = library.current.constellations.map(it => it.circle())
   var seeker = Search(tracing.figure, library.current.taken(), others)
   await sweep(edit seeker, tracing)
-  best = seeker.winner() else {
+  best = seeker.find() else {
     toasts.show("Too few stars are left for that. Try fewer corners, or let a constellation go.")
     return back_to_drawing()
   }
