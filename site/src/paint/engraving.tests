@@ -1,0 +1,89 @@
+import math { tau }
+import test_tabs { BrowserTab, TestColor, css }
+import ../rules/atlas { Atlas, Constellation }
+import ../rules/fit { Fit }
+import ../rules/geometry { polar }
+import ../rules/helpers { figure_of, path }
+import ../rules/warp { Warp }
+import ../steps {
+  advice, best_match, draw, find_it, middle, name_it, next_frame, open_page, saved_atlas,
+}
+
+with test_tabs
+
+// A canvas, and the pose that takes the sky to its pixels.
+data Sight { canvas: Text, to_canvas: Pose }
+
+// The figure is upright, with its middle at `center`, and each of its units is `scale` pixels.
+fn upright(shown: Constellation, center: Point, scale: F64) -> Pose {
+  to_figure = Fit.of(shown.figure.corners, shown.positions()).pose().inverse()
+  to_figure.then(Pose { axis: Point { x: scale }, origin: center })
+}
+
+fn on_night(shown: Constellation, magnification: F64) -> Sight {
+  Sight { canvas: css("#sky"), to_canvas: upright(shown, middle, 0.74 * 0.65 * magnification) }
+}
+
+fn on_paper(tab: BrowserTab, shown: Constellation) -> List<Sight> {
+  (chart, plate) = (css("#chart"), css("li canvas"))
+  (wide, small) = (tab.bounding_box(chart).width, tab.bounding_box(plate).width)
+  to_chart = Pose {
+    axis: Point { x: wide * 7.0 / 16000.0 },
+    origin: Point { x: wide, y: wide } / 2.0,
+  }
+
+  to_plate = upright(shown, Point { x: small, y: small } / 2.0, small * 0.74 * 1.1 / 1000.0)
+  [Sight { canvas: chart, to_canvas: to_chart }, Sight { canvas: plate, to_canvas: to_plate }]
+}
+
+// The drawing is gold on the night and rust on paper. Its hatching is much fainter.
+fn is_drawings_color(color: TestColor) -> Bool { color.r > 130 and color.r - color.b > 85 }
+
+// Whether this point of the figure is bare, and has the drawing's color close round it. One of the
+// six sides may be tinted by a star that happens to lie under the ring.
+fn is_ringed(tab: BrowserTab, sight: Sight, shown: Constellation, point: Point) -> Bool {
+  center = sight.to_canvas.place(Warp(shown.figure.corners, shown.positions()).place(point))
+  var gaps = 0
+  for side in List.filled_by(6, i => polar(1.0, tau * F64(i) / 6.0)) {
+    if not radii.any(radius => is_drawn_on(tab, sight, center + side * radius)) { gaps += 1 }
+    if gaps > 1 { return false }
+  }
+
+  not is_drawn_on(tab, sight, center)
+}
+
+// In pixels. Whole steps could skip the one pixel that a thin line fills.
+const radii = List.filled_by(11, i => 2.0 + 0.5 * F64(i))
+
+fn is_drawn_on(tab: BrowserTab, sight: Sight, at: Point) -> Bool {
+  is_drawings_color(tab.color_at(sight.canvas, at.x, at.y))
+}
+
+const crown = [
+  (440, 500), (440, 140), (490, 230), (540, 140), (590, 230), (640, 140), (690, 230), (740, 140),
+  (790, 230), (840, 140), (840, 500), (740, 440), (640, 500), (540, 440), (440, 500),
+]
+
+test "the crown's eye that gets no star is a ring on the find, the chart and the plate" {
+  set_time_limit(120s)
+  tab = open_page()
+  draw(tab, crown)
+  draw(tab, [(570, 320)])
+  draw(tab, [(710, 320)])
+  expect advice(tab).starts_with("14 corners")
+  find_it(tab)
+
+  face = figure_of([path(crown), path([(570, 320)]), path([(710, 320)])])
+  king = Constellation("King", face, best_match(face, Atlas()))
+  eyes = [Point { x: -175.0 }, Point { x: 175.0 }]
+  expect eyes.map(eye => face.corners.has(eye)) == [true, false]
+  expect eyes.map(eye => is_ringed(tab, on_night(king, 1.0), king, eye)) == [false, true]
+
+  name_it(tab, "King")
+  expect saved_atlas(tab).constellations == [king]
+  tab.click("Star chart 1")
+  next_frame()
+  for sight in on_paper(tab, king) {
+    expect eyes.map(eye => is_ringed(tab, sight, king, eye)) == [false, true]
+  }
+}
