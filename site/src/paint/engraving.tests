@@ -1,4 +1,5 @@
 import math { tau }
+import random
 import test_tabs { BrowserTab, TestColor, css }
 import ../rules/atlas { Atlas, Constellation }
 import ../rules/fit { Fit }
@@ -6,7 +7,7 @@ import ../rules/geometry { polar }
 import ../rules/helpers { figure_of, path }
 import ../rules/warp { Warp }
 import ../steps {
-  advice, best_match, draw, find_it, middle, name_it, next_frame, open_page, saved_atlas,
+  advice, best_match, draw, find_it, middle, name_it, next_frame, open_page, open_with, saved_atlas,
 }
 
 with test_tabs
@@ -85,5 +86,31 @@ test "the crown's eye that gets no star is a ring on the find, the chart and the
   next_frame()
   for sight in on_paper(tab, king) {
     expect eyes.map(eye => is_ringed(tab, sight, king, eye)) == [false, true]
+  }
+}
+
+// There are 18 taps for 14 stars. A finger may slip a little as it taps.
+test "in any saved figure, each tap has a star or else a ring, wherever it's shown" {
+  set_time_limit(120s)
+  var rng = random.new(each(0, 1, 2, 14))
+  taps = List.filled_by(18, i => {
+    (x, y) = (80 * (i % 6) + rng.below(15), 80 * (i / 6) + rng.below(15))
+    path(List.filled_by(1 + rng.below(3), _ => (x + rng.below(7), y + rng.below(7))))
+  })
+
+  dots = figure_of(taps)
+  named = Constellation("i", dots, best_match(dots, Atlas()))
+  var saved = Atlas()
+  expect saved.add(named)
+  spots = dots.strokes.map(stroke => geometry.Bounds.around(stroke).middle())
+  are_bare = spots.map(spot => not dots.corners.has(spot))
+  expect are_bare.count(it => it) == 4
+
+  tab = open_with(saved, "/")
+  expect spots.map(spot => is_ringed(tab, on_night(named, 0.5), named, spot)) == are_bare
+  tab.click("Star chart 1")
+  next_frame()
+  for sight in on_paper(tab, named) {
+    expect spots.map(spot => is_ringed(tab, sight, named, spot)) == are_bare
   }
 }
