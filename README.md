@@ -96,14 +96,16 @@ old text is then kept in the browser under "atlas.unread", but the page can't br
 - **A figure has 2 to 14 corners.** Strokes whose ends meet, or nearly do, count as one. A curve
   gets a few corners along it, and a dot such as an eye gets one if there's one to spare. If there
   are too many corners, those that are kept are spread over the whole drawing.
+- **A tap that gets no star** is engraved as a small hollow ring, in the drawing's color. A tap is
+  any mark that's up to a fortieth of the drawing across, so a finger may slip a little.
 
 ## The code
 
 The page is all in site/src.
 
 - rules/ has no vars or views, and has all the claims. A drawing goes through `figure`, `outlines`
-  and `corners`, then `search`, `anchors`, `fit`, `matches` and `polish`, and then `warp` and
-  `hatching`, and ends in `atlas`. `drawing` has the pen, `candidates` says which fits count and
+  and `corners`, then `search`, `anchors`, `fit`, `matches` and `polish`, and then `warp`, `inking`
+  and `hatching`, and ends in `atlas`. `drawing` has the pen, `candidates` says which fits count and
   which changes are allowed, and rules/proofs/ has the lemmas.
 - state/ has what changes: the sketch, the hunt for it, the view and the saved atlas.
 - paint/ draws on canvases, and views/ has the markup and the handlers.

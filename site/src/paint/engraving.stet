@@ -2,6 +2,7 @@
 import browser
 import ../rules/artwork { Artwork }
 import ../rules/geometry { Point, Pose }
+import ../rules/inking { Inking }
 import ../rules/sky
 import ./night
 import ./pen { Pen, add_circle, add_path, stroke }
@@ -38,14 +39,25 @@ pub fn paint_hatching(ink: Pen, artwork: Artwork, style: Style) {
 }
 
 // Going over it again a little to one side makes the line swell and thin, as a broad nib's does.
-pub fn paint_outline(ink: Pen, outline: [List<Point>], style: Style) {
+pub fn paint_outline(ink: Pen, outline: Inking, style: Style) {
   nib = Point { x: 0.45, y: 0.45 } * style.weight()
   ink.begin_path()
   for shift in [nib, nib * -1.0] {
-    add_paths(ink, outline, style.to_screen.then(Pose { origin: shift }))
+    add_paths(ink, outline.paths, style.to_screen.then(Pose { origin: shift }))
   }
 
   stroke(ink, style.palette.figure, 0.95 * style.opacity, 1.1 * style.weight())
+  paint_rings(ink, outline.rings, style)
+}
+
+// A ring is sized by its line and not by the figure, so it's plain and hollow from any distance.
+fn paint_rings(ink: Pen, centers: [Point], style: Style) {
+  ink.begin_path()
+  for center in centers {
+    add_circle(ink, style.to_screen.place(center), 5.0 * style.weight())
+  }
+
+  stroke(ink, style.palette.figure, 0.95 * style.opacity, 2.2 * style.weight())
 }
 
 // The lines are drawn one after another as `joined` goes from 0 to 1. Each stops short of its

@@ -3,6 +3,7 @@ import ./camera { Camera }
 import ./figure { Figure }
 import ./geometry { Circle, Point, Pose }
 import ./hatching { Hatching }
+import ./inking { Inking }
 import ./sky { StarId }
 import ./warp { Warp }
 
@@ -12,7 +13,7 @@ pub const close_up_pose = Pose { axis: Point { x: 0.74 } }
 pub data Artwork {
   stars: List<StarId>,
   lines: List<(StarId, StarId)>,
-  outline: List<List<Point>>,
+  outline: Inking,
   hatching: Hatching,
   circle: Circle,
   close_up: Camera,
@@ -25,11 +26,11 @@ pub fn Artwork.new(figure: Figure, stars: [StarId]) -> Artwork {
 
   warp = Warp(figure.corners, stars.map(sky.position))
   flat = hatching.hatch(figure)
-  outline = warp.place_paths(figure.strokes)
+  outline = Inking(figure, warp)
   Artwork {
     stars: stars.list(),
     lines: figure.lines.map(((from, to)) => (stars[from], stars[to])),
-    circle: Circle.around(outline.flat_map(path => path)),
+    circle: Circle.around(outline.strokes().flat_map(path => path)),
     outline,
     hatching: Hatching { tone: warp.place_paths(flat.tone), shade: warp.place_paths(flat.shade) },
     close_up: Camera.with_pose(warp.pose.inverse().then(close_up_pose)),
@@ -40,5 +41,5 @@ pub fn Artwork.new(figure: Figure, stars: [StarId]) -> Artwork {
 pub fn Artwork.wide_view(self) -> Camera { Camera { ..@close_up, span: @close_up.span * 2.0 } }
 
 pub fn Artwork.points_at(self, to_screen: Pose) -> List<Point> {
-  @outline.flat_map(path => path.map(point => to_screen.place(point)))
+  @outline.strokes().flat_map(path => path.map(point => to_screen.place(point)))
 }

@@ -6,6 +6,7 @@ import ../paint/night
 import ../paint/pen { Pen }
 import ../rules/artwork
 import ../rules/geometry { Bounds, Point, Pose }
+import ../rules/inking { Inking }
 import ../rules/samples { Sample }
 import ../rules/sky
 import ../rules/warp { Warp }
@@ -94,9 +95,9 @@ fn paint_find(ink: Pen, find: Find, to_screen: Pose) {
     chalk.paint_corners(ink, figure.corners, held, swung)
   } else {
     bending = Warp(figure.corners, find.best.stars.map(sky.position))
-    outline = bending.place_paths(figure.strokes, bend: bent)
+    outline = Inking(figure, bending, bend: bent)
     rings = figure.corners.map(corner => bending.place(corner, bend: bent))
-    chalk.paint_strokes(ink, outline, to_screen, 1.0, (waiting_opacity + 0.3) * (1.0 - bent))
+    chalk.paint_strokes(ink, outline.strokes(), to_screen, 1.0, (waiting_opacity + 0.3) * (1.0 - bent))
     chalk.paint_corners(ink, rings, to_screen, 1.0 - bent * bent)
     engraving.paint_hatching(ink, find.artwork, Style { ..style, opacity: bent.powi(4) })
     engraving.paint_outline(ink, outline, Style { ..style, opacity: bent })

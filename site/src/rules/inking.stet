@@ -1,0 +1,29 @@
+// What's engraved of a drawing, once it has been bent over its stars.
+import ./figure { Figure }
+import ./geometry { Circle, Point }
+import ./warp { Warp }
+
+// A mark that reaches no further than this from its middle is a tap, in a figure that's 1000
+// across. That allows for a finger that slips.
+const tap_radius = 12.5
+
+// A tap that has no star would all but vanish, so it's given a ring in place of its path.
+pub data Inking { paths: List<List<Point>>, rings: List<Point> }
+
+pub fn Inking.new(figure: Figure, warp: Warp, bend: F64 = 1.0) -> Inking {
+  var inking = Inking { paths: [], rings: [] }
+  for stroke in figure.strokes {
+    mark = Circle.around(stroke)
+    has_star = figure.corners.any(corner => corner.distance(mark.center) <= tap_radius)
+    if mark.radius <= tap_radius and not has_star {
+      inking.rings.push(warp.place(mark.center, bend: bend))
+    } else {
+      inking.paths.extend(warp.place_paths([stroke], bend: bend))
+    }
+  }
+
+  inking
+}
+
+// Every stroke, with each ring as the single point that was tapped.
+pub fn Inking.strokes(self) -> List<List<Point>> { @paths + @rings.map(ring => [ring].list()) }
