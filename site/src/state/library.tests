@@ -1,6 +1,12 @@
 import json
 import test_tabs { BrowserTab, css, open_blank_tab, wait }
-import ../steps { atlas_of, find_it, name_it, next_frame, open_with, saved_atlas, saved_names }
+import ../rules/atlas { Constellation, Name }
+import ../rules/helpers { figure_of, path }
+import ../rules/matches { Match }
+import ../rules/sky { StarId }
+import ../steps {
+  atlas_of, find_it, name_it, next_frame, open_page, open_with, saved_atlas, saved_names,
+}
 
 with test_tabs
 
@@ -67,4 +73,102 @@ test "a blanked name costs one constellation, and the others outlast the next sa
   tab.visit("/?view=chart")
   expect tab.texts(css("h3")) == ["Pot", "Ship", "The Whale"] and notices(tab) == []
   expect saved_atlas(tab).constellations[..2] == [whole.constellations[0], whole.constellations[2]]
+}
+
+fn triangle(name: Name, stars: [StarId]) -> Text {
+  figure = figure_of([path([(0, 0), (10, 0), (3, 7), (0, 0)])])
+  json.encode(Constellation(name, figure, Match(figure.corners, stars)))
+}
+
+fn chart_of(items: [Text]) -> Text { `{"constellations":[` + items.join(",") + "]}" }
+
+// Each of these is the entry with something wrong, that leaves the list round it whole.
+fn damaged_copies(name: Name, stars: [StarId]) -> List<Text> {
+  sound = triangle(name, stars)
+  (a, b, listed) = (stars[0], stars[1], json.encode(stars.list()))
+  edits: List<(Text, Text)> = [
+    (name, " "),
+    (name, "a".repeat(41)),
+    (`"name"`, `"title"`),
+    (`"name"`, `"name":"Twice","name"`),
+    (listed, "[{a},{b}]"),
+    (listed, "[{a},{b},{b}]"),
+    (listed, "[{a},{b},2600]"),
+    (listed, "null"),
+    (`"lines":[`, `"lines":[[0,3],`),
+    (`"strokes":[`, `"strokes":[[],`),
+    ("-500", "-1e999"),
+    (sound, "null"),
+    (sound, "7"),
+    (sound, "\{}"),
+    (sound, "[".repeat(500) + "]".repeat(500)),
+  ]
+
+  edits.map(((from, to)) => sound.replace(from, to))
+}
+
+test "whatever is wrong with a constellation, and wherever it comes, the others are kept" {
+  set_time_limit(120s)
+  names: List<Name> = ["Kite", "Sail", "Hat"]
+  stars: List<List<StarId>> = [[11, 12, 13], [14, 15, 16], [17, 18, 19]]
+  hurt = each(0..3)
+  tab = open_with_text(chart_of([]), "/?view=chart")
+  for damaged in damaged_copies(names[hurt], stars[hurt]) {
+    items = List.filled_by(3, i => if i == hurt { damaged } else { triangle(names[i], stars[i]) })
+    tab.store(:local, "atlas", chart_of(items))
+    expect tab.texts(css("h3")) == names.filter(it => it != names[hurt]).map(it => Text(it))
+    expect notices(tab) == [one_left_out]
+    tab.click("Dismiss")
+    wait(1s)
+  }
+}
+
+test "only a constellation that's kept can cost a later one its place" {
+  items: List<Text> = [
+    triangle("Gone", [11, 12, 13]).replace("Gone", ""),
+    triangle("Kite", [13, 14, 15]),
+    triangle("Thief", [15, 16, 17]),
+    triangle("Hat", [17, 18, 19]),
+  ]
+
+  tab = open_with_text(chart_of(items), "/?view=chart")
+  expect tab.texts(css("h3")) == ["Kite", "Hat"]
+  expect notices(tab) == ["2 saved constellations couldn't be read, so the chart is without them."]
+}
+
+test "any change to a rescued chart keeps the rest, and puts the old text aside" {
+  set_time_limit(120s)
+  damaged = chart_of([triangle("Kite", [11, 12, 13]), "7", triangle("Hat", [17, 18, 19])])
+  (tab, other) = (open_with_text(damaged, "/?view=chart"), open_page(address: "/?view=chart"))
+  expect tab.stored(:local, "atlas") == damaged
+  name = each("Cap", "Hat", "")
+  left: List<Text> = if name == "" { ["Kite"] } else { ["Kite", name] }
+  if name == "" {
+    tab.click("Let Hat go")
+  } else {
+    tab.click("Rename Hat")
+    tab.type("New name", name)
+    tab.click("Rename")
+  }
+
+  expect other.texts(css("h3")) == left
+  other.click("Let Kite go")
+  expect saved_names(tab) == left[1..] and tab.texts(css("h3")) == left[1..]
+  expect tab.stored(:local, "atlas.unread") == damaged
+}
+
+test "a rescued chart that can't be saved shows its changes for now, and loses nothing" {
+  damaged = chart_of([
+    triangle("Kite", [11, 12, 13]),
+    "7",
+    triangle("Hat", [17, 18, 19]),
+    triangle("Fin", [1, 2, 3]),
+  ])
+  tab = open_with_text(damaged, "/?view=chart")
+  tab.set_storage_full(true)
+  tab.click("Let Kite go")
+  expect tab.texts(css("h3")) == ["Hat", "Fin"] and tab.stored(:local, "atlas") == damaged
+  tab.set_storage_full(false)
+  tab.click("Let Fin go")
+  expect saved_names(tab) == ["Hat"] and tab.stored(:local, "atlas.unread") == damaged
 }
