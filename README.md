@@ -30,7 +30,7 @@ constellations are kept in the browser. A drawing that hasn't been named is lost
 | Rule | How it's kept |
 |-|-|
 | Stars are never added or moved. | The sky is a constant, and a constellation holds only its stars' numbers. The painting is **tested**: every spot on the night, the chart and the plates is one of the sky's stars, and every star in view is painted. A checksum pins the sky itself. |
-| No star belongs to two constellations. | **Proved** of every atlas. One that's read from storage is checked then, and isn't used if it breaks this. |
+| No star belongs to two constellations. | **Proved** of every atlas. One that's read from storage is checked then, and if it breaks this, the later constellation is left out. |
 | Each corner gets a different star. | **Proved** of every match that a search makes, and of every constellation. |
 | Between equally close fits, the one with brighter stars wins. | **Proved** among the fits that count, and those that are one allowed change from the find: none is closer than the find, and none that's as close is brighter. The sky may still hold a better fit that's further off (see the next section). |
 
@@ -47,6 +47,9 @@ These are proved too:
   plate's caption.
 - An atlas refuses a constellation exactly when one of its stars is taken, and renaming or removing
   one leaves the rest alone.
+- A damaged chart keeps each sound constellation, in its order, unless it shares a star with an
+  earlier one that was kept, and the rest are counted. Splitting the saved text into constellations,
+  and showing and saving what's kept, are only tested.
 - A drawing never has more than 3,000 points. The pen isn't dry until it has that many, and keeps
   the stroke that it ran dry in.
 
@@ -70,8 +73,10 @@ the pen, and a winner is asked for only once the search is over.
 
 **How a named constellation can be lost.** Browsers have no lock on their storage, so if two tabs
 save within a few milliseconds, one change may be lost. A browser that's killed may lose what was
-named just before. If any of the saved chart is damaged, the page says so and starts a new one. The
-old text is then kept in the browser under "atlas.unread", but the page can't bring it back.
+named just before. A saved constellation that's damaged is left out, as is one that shares a star
+with an earlier one that was kept, and a notice says how many until it's dismissed. If the saved text
+can't be read as a list at all, the page says so and starts a new chart. Either way, the next save
+keeps the old text in the browser under "atlas.unread", but the page can't bring it back.
 
 ## What the brief left open
 
@@ -106,7 +111,7 @@ The page is all in site/src.
 - rules/ has no vars or views, and has all the claims. A drawing goes through `figure`, `outlines`
   and `corners`, then `search`, `anchors`, `fit`, `matches` and `polish`, and then `warp`, `inking`
   and `hatching`, and ends in `atlas`. `drawing` has the pen, `candidates` says which fits count and
-  which changes are allowed, and rules/proofs/ has the lemmas.
+  which changes are allowed, `rescue` reads a damaged atlas, and rules/proofs/ has the lemmas.
 - state/ has what changes: the sketch, the hunt for it, the view and the saved atlas.
 - paint/ draws on canvases, and views/ has the markup and the handlers.
 

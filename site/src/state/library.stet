@@ -3,21 +3,49 @@ import storage
 import widgets/toasts
 import ../rules/artwork { Artwork }
 import ../rules/atlas { Atlas, Constellation, Name }
+import ../rules/rescue { Rescue }
 
-live saved = storage.slot("atlas", Atlas())
+const saved_key = "atlas"
 
-pub live current = @saved.value
+live saved = storage.slot(saved_key, Atlas())
+
+// The slot reads all of the saved text or none. This is the text, when it reads none.
+var damaged_text = read_damaged_text()
+
+// What's sound in that text stands in for the slot's value, until the next change.
+var rescued = rescue_from(@damaged_text)
+
+live other_tabs = storage.watch(saved_key, on.outside_change: check_for_damage())
+
+fn read_damaged_text() -> Text? {
+  if @saved.is_unreadable { Storage.get(:local, saved_key) } else { none }
+}
+
+fn rescue_from(text: Text?) -> Rescue? { rescue.from_text(try text) }
+
+fn check_for_damage() {
+  @saved.read_again()
+  text = read_damaged_text()
+  if text != @damaged_text { (@rescued, @damaged_text) = (rescue_from(text), text) }
+}
+
+pub live current = @rescued?.atlas else @saved.value
 pub live count = @current.constellations.size
 
 // The next save replaces what couldn't be read, so the warning stays until it's dismissed.
 task warn_of_damage {
-  run while @saved.is_unreadable
+  run while @damaged_text is not none
+  restart on @damaged_text
 
-  toasts.show(
-    "The chart that was saved in this browser couldn't be read, so this is a new one.",
-    kind: :warning,
-    duration: 0s,
-  )
+  toasts.show(damage_notice(@rescued?.left_out), kind: :warning, duration: 0s)
+}
+
+fn damage_notice(left_out: Int?) -> Text {
+  match left_out {
+    none => "The chart that was saved in this browser couldn't be read, so this is a new one."
+    some(1) => "1 saved constellation couldn't be read, so the chart is without it."
+    some(n) => "{n} saved constellations couldn't be read, so the chart is without them."
+  }
 }
 
 pub data Entry { constellation: Constellation, artwork: Artwork }
@@ -27,17 +55,28 @@ pub live entries = @current.constellations.map(constellation => Entry {
   artwork: Artwork(constellation.figure, constellation.stars),
 })
 
+// A change starts from what was rescued. The slot puts the damaged text aside as it's replaced.
+fn change<R: Owned>(make_change: pure fn(edit Atlas) -> R) -> R {
+  check_for_damage()
+  if @rescued.take() is some(rescued) {
+    @saved.set(rescued.atlas)
+    check_for_damage()
+  }
+
+  @saved.change(make_change)
+}
+
 // Returns false if one of its stars has been taken since it was found.
-pub fn add(constellation: Constellation) -> Bool { @saved.change(it => it.add(constellation)) }
+pub fn add(constellation: Constellation) -> Bool { change(it => it.add(constellation)) }
 
 pub fn rename(constellation: Constellation, name: Name) {
-  @saved.change(it => it.rename(constellation.stars, name))
+  change(it => it.rename(constellation.stars, name))
 }
 
 pub action let_go(constellation: Constellation) {
   overlap if running
 
-  @saved.change(it => it.remove(constellation.stars))
+  change(it => it.remove(constellation.stars))
   wants_it_back =
     await toasts.show_with_button("{constellation.name} has gone, and its stars are free.", "Undo")
   if wants_it_back and not add(constellation) {

@@ -29,18 +29,15 @@ const one_left_out = "1 saved constellation couldn't be read, so the chart is wi
 
 test "a chart that can't be read isn't replaced without a word" {
   set_time_limit(120s)
-  damaged = json.encode(atlas_of(["Pot", "Puss"])).replace("Puss", "")
-  tab = open_blank_tab()
-  tab.store(:local, "atlas", damaged)
-  tab.visit("/")
-  tab.set_frame_rate(5)
-  next_frame()
+  damaged = json.encode(atlas_of(["Pot", "Puss", "Ship"])).first_bytes(100)
+  tab = open_with_text(damaged, "/")
   tab.click("Boat")
   find_it(tab)
   tab.click("Name it")
   tab.click("Star chart 1")
   expect saved_names(tab) == ["The Boat"] and tab.stored(:local, "atlas.unread") == damaged
-  expect is_warned(tab)
+  expect notices(tab)
+    .has("The chart that was saved in this browser couldn't be read, so this is a new one.")
 }
 
 test "damage is reported on any screen, whenever it's met, and the warning doesn't fade" {
@@ -171,4 +168,24 @@ test "a rescued chart that can't be saved shows its changes for now, and loses n
   tab.set_storage_full(false)
   tab.click("Let Fin go")
   expect saved_names(tab) == ["Hat"] and tab.stored(:local, "atlas.unread") == damaged
+}
+
+test "a ship that has been given one of the pot's stars is the one that's left out" {
+  whole = atlas_of(["Pot", "Puss", "Ship"])
+  [pot, _, ship] = whole.constellations else panic("there are three")
+  stolen = [pot.stars[0]] + ship.stars[1..]
+  damaged = json.encode(whole).replace(json.encode(ship.stars), json.encode(stolen))
+  tab = open_with_text(damaged, "/?view=chart")
+  expect tab.texts(css("h3")) == ["Pot", "Puss"] and notices(tab) == [one_left_out]
+}
+
+test "a chart that's damaged again, before any save, is rescued and reported afresh" {
+  (kite, hat) = (triangle("Kite", [11, 12, 13]), triangle("Hat", [17, 18, 19]))
+  tab = open_with_text(chart_of([kite, hat]).first_bytes(100), "/?view=chart")
+  for (item, name) in [(kite, "Kite"), (hat, "Hat")] {
+    tab.click("Dismiss")
+    wait(1s)
+    tab.store(:local, "atlas", chart_of([item, "7"]))
+    expect tab.texts(css("h3")) == [name] and notices(tab) == [one_left_out]
+  }
 }
