@@ -97,7 +97,8 @@ fn paint_find(ink: Pen, find: Find, to_screen: Pose) {
     bending = Warp(figure.corners, find.best.stars.map(sky.position))
     outline = Inking(figure, bending, bend: bent)
     rings = figure.corners.map(corner => bending.place(corner, bend: bent))
-    chalk.paint_strokes(ink, outline.strokes(), to_screen, 1.0, (waiting_opacity + 0.3) * (1.0 - bent))
+    chalk_opacity = (waiting_opacity + 0.3) * (1.0 - bent)
+    chalk.paint_strokes(ink, outline.strokes(), to_screen, 1.0, chalk_opacity)
     chalk.paint_corners(ink, rings, to_screen, 1.0 - bent * bent)
     engraving.paint_hatching(ink, find.artwork, Style { ..style, opacity: bent.powi(4) })
     engraving.paint_outline(ink, outline, Style { ..style, opacity: bent })
