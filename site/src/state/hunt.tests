@@ -138,3 +138,17 @@ test "the Rocket joins a brighter star that fits as well as its faint neighbor" 
   expect rocket.stars.has(1674) and not rocket.stars.has(2589)
   expect rocket.stars.sum(sky.brightness) == 57
 }
+
+test "a find's name takes 40 characters and no more, even if they're emoji" {
+  set_time_limit(120s)
+  tab = open_page()
+  draw(tab, kite)
+  find_it(tab)
+  for character in ["a", "🌟"] {
+    tab.type("Its name", character.repeat(41))
+    expect tab.value("Its name") == character.repeat(40)
+  }
+
+  tab.click("Name it")
+  expect saved_names(tab) == ["🌟".repeat(40)]
+}
