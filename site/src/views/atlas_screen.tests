@@ -102,6 +102,37 @@ test "renaming refuses a blank name, and Cancel keeps the old one" {
   expect tab.texts(css("h3")) == ["Pot", "Biscuit"] and saved_names(tab) == ["Pot", "Biscuit"]
 }
 
+test "a new name takes 40 characters of any kind, typed or pasted, and no more" {
+  set_time_limit(120s)
+  tab = open_with(atlas_of(["Pot"]), chart_address)
+  var name = "Pot"
+  for piece in ["a", "é", "星", "🌟", "𝒜b", "é🌟星𝒜!"] {
+    for is_pasted in [false, true] {
+      tab.click("Rename {name}")
+      long = piece.repeat(41)
+      tab.type("New name", if is_pasted { "" } else { long })
+      if is_pasted { tab.paste("New name", long) }
+      name = piece.repeat(40 / piece.char_count())
+      expect tab.value("New name") == name
+      tab.press("enter")
+      expect saved_names(tab) == [name]
+    }
+  }
+}
+
+test "what doesn't fit in the middle of a name is dropped, and the rest and the caret stay" {
+  tab = open_with(atlas_of(["Pot"]), chart_address)
+  tab.click("Rename Pot")
+  tab.type("New name", "🌟".repeat(36) + "x🌙")
+  tab.press("left")
+  tab.press("left")
+  tab.paste("New name", "🐈🐋🚀")
+  tab.press("b")
+  expect tab.value("New name") == "🌟".repeat(36) + "🐈🐋x🌙"
+  tab.press("backspace")
+  expect tab.value("New name") == "🌟".repeat(36) + "🐈x🌙"
+}
+
 test "a name is written under its figure on the chart, and follows a renaming" {
   saved = atlas_of(["o", "i"])
   tab = open_with(saved, chart_address)
