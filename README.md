@@ -18,7 +18,8 @@ It's written in Stet, whose pages are experimental. It has only been tried in Ch
    five ideas. Gold rings show the corners that were picked out. Ctrl+Z undoes, and Ctrl+Shift+Z
    redoes.
 2. Press **Find it in the stars**. Escape goes back to the drawing.
-3. **Name it**, in up to 40 characters.
+3. **Name it**, in up to 40 characters. 🌟 is one, but an emoji that's built of several, such as a
+   flag or a family, counts as several.
 4. Open the **Star chart** to print it or save it as a picture. From a constellation's plate you
    can see it in the sky, rename it, or let it go, which frees its stars.
 

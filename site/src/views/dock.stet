@@ -6,6 +6,7 @@ import ../state/hunt { Progress }
 import ../state/lookout
 import ../state/sketch
 import ./icon_button { IconButton }
+import ./name_field { NameField }
 
 pub view Dock() {
   <section class="dock" aria-label="Controls" tabindex="-1">
@@ -83,15 +84,13 @@ view Naming() {
     <IconButton label="Back to my drawing" on.click={hunt.back_to_drawing()}>
       <Icon name={icons.arrow_left}/>
     </IconButton>
-    <input
+    <NameField
       class="wide"
       aria-label="Its name"
       placeholder="What will you call it?"
-      autocomplete="off"
-      maxlength={atlas.longest_name}
       autofocus={@takes_focus}
-      value={hunt.typed_name}
-      on.input={hunt.set_name(value)}
+      typed={hunt.typed_name}
+      on.retype={hunt.set_name(value)}
     />
     <button class="primary" disabled={atlas.read_name(hunt.typed_name) is none}>"Name it"</button>
   </form>

@@ -8,6 +8,7 @@ import ../rules/atlas { Constellation }
 import ../state/hunt
 import ../state/library { Entry }
 import ./icon_button { IconButton }
+import ./name_field { NameField }
 
 pub view Plate(entry: Entry) {
   var is_renaming = false
@@ -58,7 +59,7 @@ view Renaming(constellation: Constellation, on.close) {
     <form on.submit={save()}>
       <label>
         "New name"
-        <input autocomplete="off" maxlength={atlas.longest_name} value={edit @typed}/>
+        <NameField typed={@typed} on.retype={@typed = value}/>
       </label>
       <footer>
         <button type="button" on.click={on.close()}>"Cancel"</button>
