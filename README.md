@@ -15,8 +15,8 @@ It's written in Stet, whose pages are experimental. It has only been tried in Ch
 ## How to use it
 
 1. **Draw** with a mouse, a finger or a pen, in as many strokes as you like, or borrow one of the
-   five ideas. Gold rings show the corners that were picked out. Ctrl+Z undoes, and Ctrl+Shift+Z
-   redoes.
+   five ideas. Gold rings show the corners that were picked out. Undo and Redo are buttons, and
+   also Ctrl+Z and Ctrl+Shift+Z. Drawing anything new leaves nothing to redo.
 2. Press **Find it in the stars**. Escape goes back to the drawing.
 3. **Name it**, in up to 40 characters. 🌟 is one, but an emoji that's built of several, such as a
    flag or a family, counts as several.
