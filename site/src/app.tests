@@ -46,6 +46,30 @@ test "undo takes back a stroke or a rubbing out, and redo does it again" {
   expect advice(tab).starts_with("5 corners")
 }
 
+test "Redo brings back what was undone, and is disabled when there's nothing to" {
+  tab = open_page()
+  draw(tab, kite)
+  draw(tab, [(640, 520), (800, 600)])
+  expect tab.is_disabled("Redo")
+  tab.click("Undo")
+  expect advice(tab).starts_with("4 corners") and not tab.is_disabled("Redo")
+  tab.click("Redo")
+  next_frame()
+  expect advice(tab).starts_with("5 corners") and tab.is_disabled("Redo")
+
+  // Both strokes are there, and each corner has its gold ring.
+  expect is_lit(tab, Point { x: 700.0, y: 190.0 }) and is_lit(tab, Point { x: 720.0, y: 560.0 })
+  for (x, y) in kite[..] + [(800, 600)] {
+    expect has_gold_near(tab, Point { x: F64(x + 9), y: F64(y) })
+  }
+
+  // The keys still work, though the button that had the focus is disabled.
+  tab.press("ctrl+z")
+  expect not tab.is_disabled("Redo")
+  draw(tab, [(400, 200), (450, 500)])
+  expect tab.is_disabled("Redo")
+}
+
 test "a tap is too small to find" {
   tab = open_page()
   draw(tab, [(600, 300)])

@@ -23,6 +23,7 @@ pub live tracing = figure.trace(@strokes, least_size)
 pub live sample = Sample.all.first_where(idea => full_size(idea) == @strokes)
 pub live is_blank = @strokes.is_empty() and @wet.is_empty()
 pub live can_undo = @history.can_undo()
+pub live can_redo = @history.can_redo()
 pub live is_out_of_ink = @drawn.is_out_of_ink()
 
 pub fn put_pen_down(point: Point) {

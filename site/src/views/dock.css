@@ -30,6 +30,13 @@ input { width: 0 }
 .tally { color: #ffd678; font-variant-numeric: tabular-nums }
 .samples button { flex: 1; padding-inline: 6px }
 
+/* Buttons are larger for a finger, and a phone on its side has them all in one row. */
+@media (pointer: coarse) {
+  .dock { padding-inline: 10px }
+  .buttons { column-gap: 6px }
+  .tools { gap: 0 }
+}
+
 @media (width < 600px) {
   .dock { padding: 10px; gap: 6px }
   p { font-size: 0.95rem }

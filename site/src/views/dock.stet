@@ -47,6 +47,9 @@ view Drawing() {
       <IconButton label="Undo" disabled={not sketch.can_undo} on.click={sketch.take_back()}>
         <Icon name={icons.undo_2}/>
       </IconButton>
+      <IconButton label="Redo" disabled={not sketch.can_redo} on.click={sketch.redo()}>
+        <Icon name={icons.redo_2}/>
+      </IconButton>
       <IconButton label="Rub it out" disabled={sketch.strokes.is_empty()} on.click={sketch.clear()}>
         <Icon name={icons.eraser}/>
       </IconButton>

@@ -8,7 +8,8 @@ pub view NameField(typed: Str, on.retype: Text, ...input) {
     autocomplete="off"
     value={typed}
     on.input={
-      field = browser.event_of(event.handle)?.target?.as<HTMLInputElement>() else panic("it's an input")
+      field =
+        browser.event_of(event.handle)?.target?.as<HTMLInputElement>() else panic("it's an input")
       on.retype(cut_to_fit(field))
     }
     ...

@@ -1,4 +1,4 @@
-import test_tabs { BrowserTab, css }
+import test_tabs { BrowserTab, css, open_blank_tab, wait }
 import ../rules/artwork { Artwork }
 import ../rules/atlas { Atlas, Constellation }
 import ../rules/camera
@@ -44,6 +44,40 @@ test "the controls hide no star of a find, on any screen, held either way" {
     for bars in [0, 70] {
       expect_in_view(tab, square, short, long - bars)
       expect_in_view(tab, square, long, short - bars)
+    }
+  }
+}
+
+// Each button is inside the dock, is wide enough for what's on it, and is clear of the one before.
+fn expect_controls_fit(tab: BrowserTab, labels: [Str]) {
+  dock = tab.bounding_box(css(".dock"))
+  boxes = labels.map(label => tab.bounding_box(label))
+  for i, box in boxes {
+    expect dock.x <= box.x and box.x + box.width <= dock.x + dock.width
+    expect box.width >= 30.0 and not tab.overflows_horizontally(labels[i])
+    if i > 0 {
+      before = boxes[i - 1]
+      expect box.x >= before.x + before.width or box.y >= before.y + before.height
+    }
+  }
+}
+
+test "the drawing's controls fit a phone, either way up" {
+  set_time_limit(120s)
+  tab = open_blank_tab()
+  if each(false, true) { tab.add_touch_screen() }
+  tab.visit("/")
+  tab.set_frame_rate(5)
+  tools = ["Draw", "Look around", "Undo", "Redo", "Rub it out"]
+  for (short, long) in [(320, 568), (360, 600), (360, 640), (375, 667), (390, 844)] {
+    for (width, height) in [(short, long), (long, short)] {
+      tab.resize(width, height)
+      expect_controls_fit(tab, tools + ["Teapot", "Cat", "Boat", "Whale", "Rocket"])
+      tab.click("Boat")
+      expect_controls_fit(tab, tools + ["Find it in the stars"])
+      wait(1s)
+      tab.click("Rub it out")
+      wait(1s)
     }
   }
 }
