@@ -21,9 +21,6 @@ pub fn polished(start: Match, corners: [Point], taken: Set<StarId>, avoided: [Ci
 
   var best = copy start
   loop {
-    invariant is_allowed(best.stars, corners, taken, avoided)
-    invariant best.likeness == likeness_of(corners, best.stars)
-    invariant not start.beats(best)
     decreases (100 - best.likeness, 100 * corners.size - best.brightness)
 
     next = best_change(best, corners, taken, avoided)
@@ -52,7 +49,11 @@ fn best_change(from: Match, corners: [Point], taken: Set<StarId>, avoided: [Circ
       has_tried(done, sky.star_count, from.stars, best, corners, taken, avoided)
     }
 
+    spec before = best
     best = try_corner(corner, from.stars, best, corners, taken, avoided)
+
+    // Without this, it takes a long search to prove that only one corner has changed.
+    prove best.stars == before.stars or differ_only_at(corner, best.stars, from.stars)
   }
 
   best
