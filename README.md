@@ -63,7 +63,7 @@ circles and shows its find. No proof reaches a canvas.
 **Checked as it runs:** a figure has 2 to 14 corners, a name has 1 to 40 characters, an idea fits in
 the pen, and a winner is asked for only once the search is over.
 
-**Only tested:** picking the corners, the bending, and all that the page shows and does.
+**Only tested:** picking the corners, the bending, the taps' rings, and all that the page shows and does.
 
 - test/stars.mjs reads every pixel of five views of the night, an empty and a filled chart, and 14
   plates. It hides lines and words to do that, and doesn't look while the view is swinging. It would
