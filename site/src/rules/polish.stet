@@ -36,7 +36,7 @@ fn best_change(from: Match, corners: [Point], taken: Set<StarId>, avoided: [Circ
   proved require from.likeness == likeness_of(corners, from.stars)
   claim is_allowed(result.stars, corners, taken, avoided)
   claim result.likeness == likeness_of(corners, result.stars)
-  claim any corner in 0..corners.size { differ_only_at(corner, result.stars, from.stars) }
+  claim differ_once_at_most(result.stars, from.stars)
   claim no_change_beats(from.stars, result, corners, taken, avoided)
 
   var best = copy from
@@ -44,16 +44,12 @@ fn best_change(from: Match, corners: [Point], taken: Set<StarId>, avoided: [Circ
     invariant is_allowed(best.stars, corners, taken, avoided)
     invariant best.likeness == likeness_of(corners, best.stars)
     invariant not from.beats(best)
-    invariant any it in 0..corners.size { differ_only_at(it, best.stars, from.stars) }
+    invariant differ_once_at_most(best.stars, from.stars)
     invariant every done in 0..corner {
       has_tried(done, sky.star_count, from.stars, best, corners, taken, avoided)
     }
 
-    spec before = best
     best = try_corner(corner, from.stars, best, corners, taken, avoided)
-
-    // Without this, it takes a long search to prove that only one corner has changed.
-    prove best.stars == before.stars or differ_only_at(corner, best.stars, from.stars)
   }
 
   best

@@ -1,6 +1,12 @@
 // Why no change that could better a match is passed over.
 part of polish
 
+spec fn differ_once_at_most(stars: [StarId], others: [StarId]) -> Bool {
+  stars.size == others.size and every j in 0..stars.size {
+    every i in 0..j { stars[i] == others[i] or stars[j] == others[j] }
+  }
+}
+
 // The match is `from` with an allowed star at this corner.
 spec fn is_change(
   corner: Int,
