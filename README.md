@@ -17,14 +17,65 @@ It's written in Stet, whose pages are experimental. It has only been tried in Ch
 1. **Draw** with a mouse, a finger or a pen, in as many strokes as you like, or borrow one of the
    five ideas. Gold rings show the corners that were picked out. Undo and Redo are buttons, and
    also Ctrl+Z and Ctrl+Shift+Z. Drawing anything new leaves nothing to redo.
-2. Press **Find it in the stars**. Escape goes back to the drawing.
-3. **Name it**, in up to 40 characters. 🌟 is one, but an emoji that's built of several, such as a
+2. If the corners aren't the ones you meant, pick **Corners** and put them right (see below).
+3. Press **Find it in the stars**. Escape goes back to the drawing.
+4. **Name it**, in up to 40 characters. 🌟 is one, but an emoji that's built of several, such as a
    flag or a family, counts as several.
-4. Open the **Star chart** to print it or save it as a picture. From a constellation's plate you
+5. Open the **Star chart** to print it or save it as a picture. From a constellation's plate you
    can see it in the sky, rename it, or let it go, which frees its stars.
 
 To look around, pick the hand and drag, or use the wheel, a pinch or the arrow keys. Named
 constellations are kept in the browser. A drawing that hasn't been named is lost on a reload.
+
+## Choosing the corners
+
+The **Corners** tool can be picked once the drawing can be found, and gives way to Draw when it no
+longer can. It shows the lines that will join the stars, and never changes a stroke.
+
+| With a mouse, a finger or a pen | What happens |
+|-|-|
+| Tap a ring | Its corner is taken away. |
+| Tap the drawing | A corner is added at the drawing's nearest point, or in the middle of a dot. |
+| Drag a ring | Its corner moves, and lands as a new one would. |
+| Drag a ring onto another | They're joined, or parted if they were joined. Neither moves. |
+
+Each reaches 20 pixels, and the nearest ring in reach wins over the drawing. A second finger cancels
+the gesture and pinches. The lines follow the pen through the corners, but a joining or parting by
+hand lasts as long as both its corners, even if they move.
+
+A change is refused, and the advice says why, if it's out of the drawing's reach or would break one
+of **the three limits:**
+
+- There are 2 to 14 corners.
+- No two are closer than 11.5% of the drawing's longer side.
+- The two farthest are at least half that side apart.
+
+Each change is one step of Undo and Redo, in order with the strokes, and a refusal is no step. **Pick
+for me** brings back the page's own corners and lines, as one step. Rubbing out forgets the choices
+until it's undone. A search, or a resized window, keeps them.
+
+**A stroke that's drawn after a correction** leaves the corners alone, and gets its own where the
+limits allow. If it enlarges the drawing so that corners crowd, crowded ones are dropped, the page's
+before the child's. If the limits still aren't met, the page picks afresh. A notice says so either
+way, and again on Redo.
+
+The ties and the edges are settled like this:
+
+- A press that never strays more than 10 pixels is a tap, at the place where it began. A drag that
+  doesn't begin on a ring is refused. Undo in the middle of a gesture cancels only that gesture.
+- Exactly 20 pixels, 11.5% or half is allowed. The reason that's given is the first that applies, in
+  the order above.
+- Of two rings that are equally near, the one that the search places first wins. Of two points of
+  the drawing, the one that was drawn first does.
+- A ring that's let go nearer to its own place than to any other ring is moved, and not joined. If
+  it lands within a pixel of where it was, that's no step.
+- A dot is a mark that's less than 11.5% of the drawing across, counting strokes whose ends meet as
+  one. Its middle can be tapped as well as its ink.
+- A corner is the child's once the child has added or moved it. Of the page's crowded corners, one
+  that was joined or parted by hand is dropped last. Between equals, the newer one is dropped.
+- A new stroke may get a corner where one was taken away, but only if it has a bend or an end there.
+- The page's own pick can break the third limit, when a far-off dot gets no corner. Then the only
+  change that's allowed is one that meets it.
 
 ## The rules that it keeps
 
@@ -104,6 +155,11 @@ keeps the old text in the browser under "atlas.unread", but the page can't bring
   are too many corners, those that are kept are spread over the whole drawing.
 - **A tap that gets no star** is engraved as a small hollow ring, in the drawing's color. A tap is
   any mark that's up to a fortieth of the drawing across, so a finger may slip a little.
+- **A star that has no line,** such as an eye, is circled in the drawing's color, on the night, the
+  chart and its plate.
+- **A name on the chart is tied to its figure** by a fine dashed arrow, unless it's plainly nearest
+  to it. That means within 14 of the chart's 800 pixels, with every other figure at least twice as
+  far away and 10 more. On the night, a name always hangs just below its figure, and has no tie.
 
 ## The code
 
