@@ -20,7 +20,7 @@ pub fn pick(strokes: [List<Point>]) -> List<Point> {
 
   // A dot, such as an eye, is worth a star if there's one to spare.
   add_corners(edit corners, strokes.filter(stroke => is_dot(stroke)))
-  put_widest_pair_first(edit corners)
+  put_widest_pair_first(edit corners, corner => corner)
   corners
 }
 
@@ -89,12 +89,13 @@ fn flattest(path: [Point], margin: Int) -> Int {
   best
 }
 
-fn put_widest_pair_first(edit corners: [Point]) {
+pub fn put_widest_pair_first<T>(edit corners: [T], point_of: fn(T) -> Point) {
   if corners.size < 2 { return }
+  points = corners.map(corner => point_of(corner))
   var first = 0, second = 1
   for j in 0..corners.size {
     for i in 0..j {
-      if corners[i].distance(corners[j]) > corners[first].distance(corners[second]) {
+      if points[i].distance(points[j]) > points[first].distance(points[second]) {
         (first, second) = (i, j)
       }
     }
@@ -107,6 +108,8 @@ fn put_widest_pair_first(edit corners: [Point]) {
 // Two corners that are joined, by their positions in the list.
 pub type Line = (Int, Int)
 
+pub fn are_joined(lines: [Line], a: Int, b: Int) -> Bool { lines.has((a, b)) or lines.has((b, a)) }
+
 // Follows the pen, and joins each corner that it passes to the next. No line is given twice.
 pub fn join(strokes: [List<Point>], corners: [Point]) -> List<Line> {
   var lines = List<Line>()
@@ -114,9 +117,7 @@ pub fn join(strokes: [List<Point>], corners: [Point]) -> List<Line> {
     visits = corners_along(stroke, corners)
     for i in 1..visits.size {
       (from, to) = (visits[i - 1], visits[i])
-      if from != to and not lines.has((from, to)) and not lines.has((to, from)) {
-        lines.push((from, to))
-      }
+      if from != to and not are_joined(lines, from, to) { lines.push((from, to)) }
     }
   }
 

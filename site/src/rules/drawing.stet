@@ -1,5 +1,8 @@
-// What has been drawn, with a pen that runs dry.
+// What has been drawn, with a pen that runs dry, and how its corners have been corrected.
+import ./choices { Change, Choices }
+import ./figure
 import ./geometry { Point }
+import ./limits
 
 // This is minutes of scribbling, and keeps a saved figure to some tens of kilobytes.
 const max_points = 3000
@@ -11,6 +14,8 @@ pub type Drawing {
   pub readonly strokes: List<List<Point>> = [],
   // The stroke that's being drawn, which is empty while the pen is up.
   pub readonly wet: List<Point> = [],
+  // It's none while the corners are left to the page.
+  pub readonly choices: Choices? = none,
 }
   claim points_in(self) <= 3000
 
@@ -65,3 +70,15 @@ pub fn Drawing.drop_stroke(edit self) {
 
   @wet = []
 }
+
+// Fails with a Refusal if the change would break a limit. The first correction starts from
+// `picked`, which are the page's own corners.
+pub fn Drawing.corrected(self, change: Change, picked: [Point]) -> Drawing {
+  var choices = @choices else Choices(picked)
+  choices.apply(change)
+  side = figure.bounds_of(@strokes).longer_side()
+  if limits.broken_by(choices.points(), side) is some(refusal) { fail refusal }
+  Drawing { strokes: @strokes, choices }
+}
+
+pub fn Drawing.uncorrected(self) -> Drawing { Drawing { strokes: @strokes } }

@@ -1,5 +1,6 @@
 // A figure is a drawing that has been brought to a standard size, with its corners picked out.
 import json { Json }
+import ./choices { Choices, Corner }
 import ./corners { Line }
 import ./geometry { Bounds, Point, Pose }
 import ./outlines
@@ -29,26 +30,51 @@ fn is_sound(strokes: [List<Point>], points: [Point], lines: [Line]) -> Bool {
 
 fn is_on_pad(point: Point) -> Bool { point.x.abs() <= size and point.y.abs() <= size }
 
-// A figure, and the pose that puts it back where it was drawn.
-pub data Tracing { figure: Figure, pose: Pose }
+// A figure, and the pose that puts it back where it was drawn. `rings` are its corners as they are
+// on the pane, in the same order.
+pub data Tracing { figure: Figure, pose: Pose, rings: List<Corner> }
 
-// It's none for a drawing that has fewer than two corners, or is smaller than `least_size`.
-pub fn trace(drawing: [List<Point>], least_size: F64) -> Tracing? {
-  bounds = Bounds.around(drawing.flat_map(stroke => stroke))
+pub fn bounds_of(drawing: [List<Point>]) -> Bounds {
+  Bounds.around(drawing.flat_map(stroke => stroke))
+}
+
+fn pose_in(bounds: Bounds) -> Pose {
+  Pose { axis: Point { x: bounds.longer_side() / size }, origin: bounds.middle() }
+}
+
+// It's none for a drawing that has fewer than two corners, or is smaller than `least_size`. Without
+// `chosen`, the page picks the corners.
+pub fn trace(drawing: [List<Point>], least_size: F64, chosen: Choices? = none) -> Tracing? {
+  bounds = bounds_of(drawing)
   if bounds.longer_side() < least_size { return none }
-  pose = Pose { axis: Point { x: bounds.longer_side() / size }, origin: bounds.middle() }
+  pose = pose_in(bounds)
   to_pad = pose.inverse()
-  strokes = drawing
-    .filter(stroke => not stroke.is_empty())
-    .map(stroke => thinned(stroke.map(point => rounded(to_pad.place(point)))))
+  strokes = drawing.filter(stroke => not stroke.is_empty()).map(stroke => stroke_on(to_pad, stroke))
   unbroken = outlines.of(strokes)
+  if chosen is some(choices) {
+    var rings = choices.corners
+    corners.put_widest_pair_first(edit rings, ring => corner_on(to_pad, ring.point))
+    points = rings.map(ring => corner_on(to_pad, ring.point))
+    lines = choices.lines(rings.map(ring => ring.id), corners.join(unbroken, points))
+    return Tracing { figure: Figure { strokes, corners: points, lines }, pose, rings }
+  }
+
   points = corners.pick(unbroken)
   if points.size < 2 { return none }
   Tracing {
+    rings: Choices(points.map(point => pose.place(point))).corners,
     figure: Figure { lines: corners.join(unbroken, points), strokes, corners: points },
     pose,
   }
 }
+
+fn stroke_on(to_pad: Pose, stroke: [Point]) -> List<Point> {
+  thinned(stroke.map(point => rounded(to_pad.place(point))))
+}
+
+// A corner that the page picked comes back from the pane exactly as it was, and none moves by
+// enough to crowd another.
+fn corner_on(to_pad: Pose, point: Point) -> Point { rounded(to_pad.place(point) * 1e6) / 1e6 }
 
 // Whole numbers take less room when they're saved.
 fn rounded(point: Point) -> Point { Point { x: point.x.round(), y: point.y.round() } }

@@ -51,7 +51,7 @@ test "a shape has its own corners and sides, wherever the pen was lifted" (seed:
   (count, turn) = (rng.between(3, 6), tau * rng.float())
   shape = List.filled_by(count, i => polar(500.0, turn + tau * F64(i) / F64(count)))
   drawing = in_pieces(geometry.subdivided(shape + [shape[0]], 10.0), edit rng)
-  Tracing { figure, pose } = trace(drawing, 1.0) else panic("a shape is a figure")
+  Tracing { figure, pose, rings: _ } = trace(drawing, 1.0) else panic("a shape is a figure")
   expect figure.corners.size == count and figure.lines.size == count
   for i in 0..count {
     side = [shape[i], shape[(i + 1) % count]]
