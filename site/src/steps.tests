@@ -32,7 +32,7 @@ pub fn draw(tab: BrowserTab, spots: [(Int, Int)]) {
   tab.pointer_up()
 }
 
-pub const kite = [(640, 120), (760, 260), (640, 520), (520, 260), (640, 120)]
+pub const kite = helpers.kite
 
 pub fn advice(tab: BrowserTab) -> Text { tab.texts(css(".dock [role=status]")).join(" ") }
 

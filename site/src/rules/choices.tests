@@ -1,17 +1,12 @@
 import ./drawing { Drawing }
-import ./figure { Tracing }
-import ./helpers { path }
+import ./helpers { path, traced }
 import ./samples { Sample }
-
-fn traced(drawing: Drawing) -> Tracing {
-  figure.trace(drawing.strokes, 1.0, chosen: drawing.choices) else panic("it can be found")
-}
 
 test "parting two corners leaves the page's corners exactly as they were" (sample: Sample) {
   drawn = Drawing.of(sample.strokes())
   before = traced(drawn)
   (from, to) = before.figure.lines[0]
-  after = traced(drawn.corrected(:part(from, to), before.rings.map(ring => ring.point)))
+  after = traced(drawn.corrected(:part(from, to), before.points()))
   expect after.figure.corners == before.figure.corners
   expect after.figure.lines == before.figure.lines[1..]
 }

@@ -67,7 +67,7 @@ fn bends(stroke: [Point]) -> List<Bend> {
   found + left.map(point => Bend { point, depth: bounds.longer_side() })
 }
 
-fn is_dot(stroke: [Point]) -> Bool { Bounds.around(stroke).longer_side() < spacing }
+pub fn is_dot(stroke: [Point]) -> Bool { Bounds.around(stroke).longer_side() < spacing }
 fn is_loop(stroke: [Point]) -> Bool { stroke[0].distance(stroke[stroke.size - 1]) < spacing }
 
 fn neighbors(path: [Point], at: Int) -> (Point, Point) {

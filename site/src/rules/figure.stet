@@ -34,6 +34,8 @@ fn is_on_pad(point: Point) -> Bool { point.x.abs() <= size and point.y.abs() <= 
 // on the pane, in the same order.
 pub data Tracing { figure: Figure, pose: Pose, rings: List<Corner> }
 
+pub fn Tracing.points(self) -> List<Point> { @rings.map(ring => ring.point) }
+
 pub fn bounds_of(drawing: [List<Point>]) -> Bounds {
   Bounds.around(drawing.flat_map(stroke => stroke))
 }

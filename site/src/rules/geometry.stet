@@ -16,6 +16,9 @@ pub fn Point.length(self) -> F64 { @dot(self).sqrt() }
 pub fn Point.angle(self) -> F64 { @y.atan2(@x) }
 pub fn Point.distance(self, other: Point) -> F64 { @squared_distance(other).sqrt() }
 
+// The distance to a millionth, so that a tie isn't settled by how each side was rounded.
+pub fn Point.gap(self, other: Point) -> F64 { (@distance(other) * 1e6).round() / 1e6 }
+
 pub fn Point.squared_distance(self, other: Point) -> F64 {
   (@x - other.x) * (@x - other.x) + (@y - other.y) * (@y - other.y)
 }
@@ -23,10 +26,20 @@ pub fn Point.squared_distance(self, other: Point) -> F64 {
 // The point that's this share of the way to `other`.
 pub fn Point.toward(self, other: Point, share: F64) -> Point { self + (other - self) * share }
 
-pub fn Point.distance_to_segment(self, from: Point, to: Point) -> F64 {
-  if from == to { return @distance(from) }
+fn Point.nearest_between(self, from: Point, to: Point) -> Point {
+  if from == to { return from }
   share = (self - from).dot(to - from) / from.squared_distance(to)
-  @distance(from.toward(to, share.clamp(0.0, 1.0)))
+  from.toward(to, share.clamp(0.0, 1.0))
+}
+
+pub fn Point.distance_to_segment(self, from: Point, to: Point) -> F64 {
+  @distance(@nearest_between(from, to))
+}
+
+// Of two points of the path that are equally near, it's the earlier.
+pub fn Point.nearest_on(self, path: [Point]) -> Point {
+  spots = List.filled_by(path.size, i => @nearest_between(path[max(i - 1, 0)], path[i]))
+  spots.min_by(spot => @gap(spot)) else panic("a path has a point")
 }
 
 // A move, a turn and a change of size. It never mirrors or stretches. A step of one to the right

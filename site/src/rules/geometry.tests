@@ -13,5 +13,9 @@ expect at(2, 3).distance_to_segment(at(0, 0), at(4, 0)) == 3.0
 expect at(7, 4).distance_to_segment(at(0, 0), at(4, 0)) == 5.0
 expect at(3, 4).distance_to_segment(at(0, 0), at(0, 0)) == 5.0
 
+expect at(2, 3).nearest_on([at(0, 0), at(4, 0), at(4, 9)]) == at(4, 3)
+expect at(2, 2).nearest_on([at(0, 0), at(4, 0), at(4, 8)]) == at(2, 0)
+expect at(2, 3).nearest_on([at(1, 1)]) == at(1, 1)
+
 expect Circle.around([at(1, 1), at(7, 9), at(4, 4)]) == Circle { center: at(4, 5), radius: 5.0 }
 expect subdivided([at(0, 0), at(8, 0), at(8, 1)], 5.0) == [at(0, 0), at(4, 0), at(8, 0), at(8, 1)]

@@ -1,5 +1,8 @@
-import ./figure { Figure }
+import ./camera
+import ./drawing { Drawing }
+import ./figure { Figure, Tracing }
 import ./geometry { Point }
+import ./gesture { Gesture }
 import ./matches { Match }
 import ./search { Search }
 
@@ -9,6 +12,52 @@ pub fn path(spots: [(Int, Int)]) -> List<Point> {
 
 pub fn figure_of(drawing: [List<Point>]) -> Figure {
   (figure.trace(drawing, 1.0) else panic("the drawing has too few corners")).figure
+}
+
+pub const kite = [(640, 120), (760, 260), (640, 520), (520, 260), (640, 120)]
+pub const box = [(440, 140), (840, 140), (840, 500), (440, 500), (440, 140)]
+
+// Spots are pixels in a window of 1280 by 800.
+const pane = camera.pane_in(1280.0, 800.0)
+
+pub fn on_pane(spots: [(Int, Int)]) -> List<Point> {
+  path(spots).map(point => pane.inverse().place(point))
+}
+
+pub fn with_stroke(take drawn: Drawing, spots: [(Int, Int)]) -> Drawing {
+  points = on_pane(spots)
+  drawn.put_pen_down(points[0])
+  for point in points { drawn.move_pen(point) }
+  drawn.with_pen_lifted()
+}
+
+pub fn with_gesture(drawn: Drawing, spots: [(Int, Int)]) -> Drawing {
+  points = on_pane(spots)
+  var made = Gesture(points[0], 1.0 / pane.scale())
+  for point in points { made.move_to(point) }
+  tracing = traced(drawn)
+  drawn.corrected(made.change(drawn.strokes, tracing) else return drawn, tracing.points())
+}
+
+pub fn traced(drawn: Drawing) -> Tracing {
+  figure.trace(drawn.strokes, 1.0, chosen: drawn.choices) else panic("it can be found")
+}
+
+// The figure's corners, to the nearest pixel.
+fn corner_spots(tracing: Tracing) -> List<(Int, Int)> {
+  tracing.figure.corners
+    .map(corner => tracing.pose.then(pane).place(corner))
+    .map(at => (at.x.round().to_int_clamped(), at.y.round().to_int_clamped()))
+}
+
+pub fn has_corners(drawn: Drawing, spots: [(Int, Int)]) -> Bool {
+  corner_spots(traced(drawn)).sorted() == spots.sorted()
+}
+
+pub fn has_line(drawn: Drawing, a: (Int, Int), b: (Int, Int)) -> Bool {
+  tracing = traced(drawn)
+  spots = corner_spots(tracing)
+  tracing.figure.lines.any(((from, to)) => [spots[from], spots[to]].sorted() == [a, b].sorted())
 }
 
 pub fn finished(take begun: Search) -> Search {
