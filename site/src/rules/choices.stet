@@ -1,6 +1,7 @@
 // The corners of a drawing that the child has corrected, and the lines that were chosen by hand.
 import ./corners { Line }
 import ./geometry { Point }
+import ./limits
 
 // A corner keeps its id when it moves, and no other corner is ever given it.
 pub type CornerId = Int
@@ -25,10 +26,18 @@ pub type Choices {
 
 // Starts from the corners that the page picked.
 pub fn Choices.new(picked: [Point]) -> Choices {
-  Choices {
-    corners: List.filled_by(picked.size, id => Corner { id, point: picked[id] }),
-    next_id: picked.size,
-  }
+  var choices = Choices { corners: [], next_id: 0 }
+  choices.add_picked(picked)
+  choices
+}
+
+pub fn Choices.add_picked(edit self, picked: [Point]) {
+  for point in picked { @push(point, false) }
+}
+
+fn Choices.push(edit self, point: Point, is_childs: Bool) {
+  @corners.push(Corner { id: @next_id, point, is_childs })
+  @next_id += 1
 }
 
 pub fn Choices.points(self) -> List<Point> { @corners.map(corner => corner.point) }
@@ -40,10 +49,7 @@ pub fn Choices.is_joined(self, a: CornerId, b: CornerId) -> Bool? { @by_hand.get
 
 pub fn Choices.apply(edit self, change: Change) {
   match change {
-    :add(point) => {
-      @corners.push(Corner { id: @next_id, point, is_childs: true })
-      @next_id += 1
-    }
+    :add(point) => @push(point, true)
     :remove(id) => @corners.retain(corner => corner.id != id)
     :move(id, point) => {
       moved = Corner { id, point, is_childs: true }
@@ -52,6 +58,23 @@ pub fn Choices.apply(edit self, change: Change) {
     :join(a, b) => @by_hand[pair(a, b)] = true
     :part(a, b) => @by_hand[pair(a, b)] = false
   }
+}
+
+// Makes room in a drawing whose longer side has grown to `side`. Corners are kept by rank and then
+// by age, so one is dropped only for another that has as good a right to stay.
+pub fn Choices.drop_crowded(edit self, side: F64) {
+  var kept = List<Corner>()
+  for corner in @corners.sorted_by(it => @rank(it)) {
+    if kept.all(other => limits.are_apart(other.point, corner.point, side)) { kept.push(corner) }
+  }
+
+  @corners.retain(corner => kept.any(it => it.id == corner.id))
+}
+
+// The child's own corners come first, and then those that were joined or parted by hand.
+fn Choices.rank(self, corner: Corner) -> Int {
+  if corner.is_childs { return 0 }
+  if @corners.any(other => @is_joined(corner.id, other.id) is not none) { 1 } else { 2 }
 }
 
 // The pen's lines, less those that were parted, and then those that were joined. Lines go by

@@ -26,7 +26,7 @@ pub fn pick(strokes: [List<Point>]) -> List<Point> {
 
 // Of bends that crowd each other, the deepest is kept. If that leaves too many, they're shared out
 // over the whole drawing.
-fn add_corners(edit corners: List<Point>, strokes: [List<Point>]) {
+pub fn add_corners(edit corners: List<Point>, strokes: [List<Point>]) {
   var spaced = List<Bend>()
   for bend in strokes.flat_map(stroke => bends(stroke)).sorted_by(it => -it.depth) {
     if corners.any(corner => corner.distance(bend.point) < spacing) { continue }

@@ -10,12 +10,17 @@ const max_points = 3000
 // This is in thousandths of the pane.
 const least_step = 4.0
 
+// What a stroke has cost a corrected drawing.
+pub type Loss = crowded_out(count: Int) | picked_afresh
+
 pub type Drawing {
   pub readonly strokes: List<List<Point>> = [],
   // The stroke that's being drawn, which is empty while the pen is up.
   pub readonly wet: List<Point> = [],
   // It's none while the corners are left to the page.
   pub readonly choices: Choices? = none,
+  // What was lost in the step that made this drawing, which the child has to be told.
+  pub readonly loss: Loss? = none,
 }
   claim points_in(self) <= 3000
 
@@ -62,7 +67,19 @@ pub fn Drawing.with_pen_lifted(self) -> Drawing {
   claim result.wet.is_empty()
   claim identical(result.strokes, if @wet.is_empty() { @strokes } else { @strokes + [@wet] })
 
-  Drawing { strokes: if @wet.is_empty() { @strokes } else { @strokes + [@wet] } }
+  if @wet.is_empty() { return self }
+  strokes = @strokes + [@wet]
+  var choices = @choices else return Drawing { strokes }
+  side = figure.bounds_of(strokes).longer_side()
+  before = choices.corners.size
+  choices.drop_crowded(side)
+  dropped = before - choices.corners.size
+  choices.add_picked(figure.corners_of_last(strokes, choices.points()))
+  if limits.broken_by(choices.points(), side) is not none {
+    return Drawing { strokes, loss: :picked_afresh }
+  }
+
+  Drawing { strokes, choices, loss: if dropped > 0 { :crowded_out(dropped) } else { none } }
 }
 
 pub fn Drawing.drop_stroke(edit self) {

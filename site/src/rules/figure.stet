@@ -70,6 +70,16 @@ pub fn trace(drawing: [List<Point>], least_size: F64, chosen: Choices? = none) -
   }
 }
 
+// The corners that the drawing's last stroke has room for, beside those that are `kept`. All of
+// them are on the pane.
+pub fn corners_of_last(drawing: [List<Point>], kept: [Point]) -> List<Point> {
+  pose = pose_in(bounds_of(drawing))
+  to_pad = pose.inverse()
+  var points = kept.map(point => corner_on(to_pad, point))
+  corners.add_corners(edit points, [stroke_on(to_pad, drawing.last() else return [])])
+  points[kept.size..].map(point => pose.place(point))
+}
+
 fn stroke_on(to_pad: Pose, stroke: [Point]) -> List<Point> {
   thinned(stroke.map(point => rounded(to_pad.place(point))))
 }
