@@ -42,9 +42,9 @@ pub fn is_lit(tab: BrowserTab, at: Point) -> Bool {
 }
 
 // A thin line may fall between two pixels.
-fn colors_near(tab: BrowserTab, at: Point) -> List<TestColor> {
+pub fn colors_near(tab: BrowserTab, at: Point, canvas: Str = night) -> List<TestColor> {
   [(0, 0), (1, 0), (0, 1), (-1, 0), (0, -1)].map(
-    ((x, y)) => tab.color_at(night, at.x + F64(x), at.y + F64(y))
+    ((x, y)) => tab.color_at(canvas, at.x + F64(x), at.y + F64(y))
   )
 }
 
@@ -55,6 +55,11 @@ pub fn has_line_near(tab: BrowserTab, at: Point) -> Bool {
 
 pub fn has_gold_near(tab: BrowserTab, at: Point) -> Bool {
   colors_near(tab, at).any(color => color.r > 180)
+}
+
+// On paper, the lines between stars are navy, and the drawing is rust.
+pub fn has_navy_near(tab: BrowserTab, canvas: Str, at: Point) -> Bool {
+  colors_near(tab, at, canvas: canvas).any(color => color.r < 170 and color.b > color.r)
 }
 
 // The middle of the pane, in a window of 1280 by 800.
@@ -89,6 +94,31 @@ pub fn best_match(figure: Figure, atlas: Atlas) -> Match {
 pub fn close_up(constellation: Constellation) -> List<Point> {
   to_figure = Fit.of(constellation.figure.corners, constellation.positions()).pose().inverse()
   constellation.positions().map(star => middle + to_figure.place(star) * (0.74 * 0.65))
+}
+
+// A canvas, and the pose that takes the sky to its pixels.
+pub data Sight { canvas: Text, to_canvas: Pose }
+
+// The figure is upright, with its middle at `center`, and each of its units is `scale` pixels.
+fn upright(shown: Constellation, center: Point, scale: F64) -> Pose {
+  to_figure = Fit.of(shown.figure.corners, shown.positions()).pose().inverse()
+  to_figure.then(Pose { axis: Point { x: scale }, origin: center })
+}
+
+pub fn on_night(shown: Constellation, magnification: F64) -> Sight {
+  Sight { canvas: css("#sky"), to_canvas: upright(shown, middle, 0.74 * 0.65 * magnification) }
+}
+
+pub fn on_paper(tab: BrowserTab, shown: Constellation) -> List<Sight> {
+  (chart, plate) = (css("#chart"), css("li canvas"))
+  (wide, small) = (tab.bounding_box(chart).width, tab.bounding_box(plate).width)
+  to_chart = Pose {
+    axis: Point { x: wide * 7.0 / 16000.0 },
+    origin: Point { x: wide, y: wide } / 2.0,
+  }
+
+  to_plate = upright(shown, Point { x: small, y: small } / 2.0, small * 0.74 * 1.1 / 1000.0)
+  [Sight { canvas: chart, to_canvas: to_chart }, Sight { canvas: plate, to_canvas: to_plate }]
 }
 
 pub fn name_it(tab: BrowserTab, name: Str) {

@@ -2,40 +2,14 @@ import math { tau }
 import random
 import test_tabs { BrowserTab, TestColor, css }
 import ../rules/atlas { Atlas, Constellation }
-import ../rules/fit { Fit }
 import ../rules/geometry { polar }
 import ../rules/helpers { figure_of, path }
 import ../rules/warp { Warp }
 import ../steps {
-  advice, best_match, draw, find_it, middle, name_it, next_frame, open_page, open_with, saved_atlas,
+  Sight, advice, best_match, draw, find_it, name_it, next_frame, on_night, on_paper, open_page, open_with, saved_atlas,
 }
 
 with test_tabs
-
-// A canvas, and the pose that takes the sky to its pixels.
-data Sight { canvas: Text, to_canvas: Pose }
-
-// The figure is upright, with its middle at `center`, and each of its units is `scale` pixels.
-fn upright(shown: Constellation, center: Point, scale: F64) -> Pose {
-  to_figure = Fit.of(shown.figure.corners, shown.positions()).pose().inverse()
-  to_figure.then(Pose { axis: Point { x: scale }, origin: center })
-}
-
-fn on_night(shown: Constellation, magnification: F64) -> Sight {
-  Sight { canvas: css("#sky"), to_canvas: upright(shown, middle, 0.74 * 0.65 * magnification) }
-}
-
-fn on_paper(tab: BrowserTab, shown: Constellation) -> List<Sight> {
-  (chart, plate) = (css("#chart"), css("li canvas"))
-  (wide, small) = (tab.bounding_box(chart).width, tab.bounding_box(plate).width)
-  to_chart = Pose {
-    axis: Point { x: wide * 7.0 / 16000.0 },
-    origin: Point { x: wide, y: wide } / 2.0,
-  }
-
-  to_plate = upright(shown, Point { x: small, y: small } / 2.0, small * 0.74 * 1.1 / 1000.0)
-  [Sight { canvas: chart, to_canvas: to_chart }, Sight { canvas: plate, to_canvas: to_plate }]
-}
 
 // The drawing is gold on the night and rust on paper. Its hatching is much fainter.
 fn is_drawings_color(color: TestColor) -> Bool { color.r > 130 and color.r - color.b > 85 }

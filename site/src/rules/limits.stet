@@ -3,7 +3,7 @@ import ./corners
 import ./geometry { Point }
 
 pub table Refusal | reason: Str {
-  no_ring | "There's no ring there to drag. Start on a ring."
+  no_ring         | "There's no ring there to drag. Start on a ring."
   out_of_reach    | "That's too far from your drawing. A corner has to be on it."
   too_many        | "That's as many as there can be. Take one away first."
   too_few         | "That would leave too few. A picture needs at least two."

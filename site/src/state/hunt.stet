@@ -45,7 +45,7 @@ var view_before = lookout.home
 pub fn begin() {
   tracing = sketch.tracing else return
   if not @is_drawing { return }
-  sketch.drop_stroke()
+  sketch.cancel()
   @view_before = lookout.aim
   @typed_name = sketch.sample.map(sample => "The {sample.label}") else ""
   look_for(tracing)

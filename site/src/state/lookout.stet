@@ -4,6 +4,7 @@ import ../rules/camera { Camera }
 import ../rules/geometry { Point, Pose }
 import ./library
 import ./motion
+import ./sketch
 
 // The first view has the Milky Way across it.
 pub const home = Camera { center: Point { x: 120.0, y: -20.0 }, span: 640.0, turn: -1.1 }
@@ -12,10 +13,17 @@ pub const home = Camera { center: Point { x: 120.0, y: -20.0 }, span: 640.0, tur
 pub var aim = library.entries.last().map(entry => entry.artwork.wide_view()) else home
 
 // What a drag on the sky does.
-pub type Tool = draw | look
+pub type Tool = draw | look | corners
 pub var tool = Tool.draw
 
 pub fn pick_tool(picked: Tool) { @tool = picked }
+
+// There are no corners to choose until the drawing can be found.
+task give_way_to_draw {
+  run while @tool == :corners and sketch.tracing is none
+
+  @tool = :draw
+}
 
 // From the pane to the window's pixels.
 pub var pane = Pose {}

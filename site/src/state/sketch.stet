@@ -1,8 +1,11 @@
-// The drawing that's on the pane.
+// The drawing that's on the pane, and the child's corrections to it.
 import extra/undo
+import widgets/toasts
 import ../rules/drawing { Drawing }
 import ../rules/figure
 import ../rules/geometry { Point }
+import ../rules/gesture { Gesture }
+import ../rules/limits { Refusal }
 import ../rules/samples { Sample }
 import ./motion
 
@@ -13,13 +16,20 @@ var drawn = Drawing()
 
 pub live strokes = @drawn.strokes
 pub live wet = @drawn.wet
+live choices = @drawn.choices
+
+// The tap or drag that's being made with the Corners tool.
+pub var correction: Gesture? = none
+
+// Why the last one was refused, for as long as that's shown.
+pub var refusal: Refusal? = none
 
 // A sample is all there at once, and this is how much of it has been shown.
 pub var shown = 1.0
 
 var history = undo.History<Drawing>.new(max_steps: 200)
 
-pub live tracing = figure.trace(@strokes, least_size)
+pub live tracing = figure.trace(@strokes, least_size, chosen: @choices)
 pub live sample = Sample.all.first_where(idea => full_size(idea) == @strokes)
 pub live is_blank = @strokes.is_empty() and @wet.is_empty()
 pub live can_undo = @history.can_undo()
@@ -37,7 +47,41 @@ pub fn lift_pen() {
   if not @wet.is_empty() { change_to(@drawn.with_pen_lifted()) }
 }
 
-pub fn drop_stroke() { @drawn.drop_stroke() }
+// `pixel` is how long a pixel of the window is on the pane.
+pub fn begin_correction(point: Point, pixel: F64) {
+  show_all()
+  @correction = Gesture(point, pixel)
+}
+
+pub fn move_correction(point: Point) {
+  if edit @correction is some(gesture) { gesture.move_to(point) }
+}
+
+pub fn end_correction() {
+  gesture = @correction.take() else return
+  @refusal = none
+  correct(gesture) catch reason { refuse(reason) }
+}
+
+fn correct(gesture: Gesture) {
+  seen = @tracing else return
+  change = gesture.change(@strokes, seen) else return
+  change_to(@drawn.corrected(change, seen.points()))
+}
+
+action refuse(reason: Refusal) {
+  restart if running
+
+  @refusal = reason
+  await sleep(6s)
+  @refusal = none
+}
+
+// Gives up the stroke or the correction that's under way.
+pub fn cancel() {
+  @drawn.drop_stroke()
+  (@correction, @refusal) = (none, none)
+}
 
 pub fn clear() { change_to(Drawing()) }
 
@@ -57,21 +101,37 @@ fn full_size(idea: Sample) -> List<List<Point>> {
 }
 
 pub fn take_back() {
-  if not @wet.is_empty() { return drop_stroke() }
+  is_under_way = not @wet.is_empty() or @correction is not none
+  cancel()
+  if is_under_way { return }
   show_all()
   @history.undo(edit @drawn)
 }
 
 pub fn redo() {
-  drop_stroke()
+  cancel()
   show_all()
-  @history.redo(edit @drawn)
+  if @history.redo(edit @drawn) { tell_of_loss() }
 }
 
 fn change_to(take next: Drawing) {
-  drop_stroke()
+  cancel()
   show_all()
-  if next != @drawn { @history.record(replace(edit @drawn, next)) }
+  if next == @drawn { return }
+  @history.record(replace(edit @drawn, next))
+  tell_of_loss()
+}
+
+fn tell_of_loss() {
+  loss = @drawn.loss else return
+  notice = match loss {
+    :crowded_out(1) => "Your drawing grew, so a corner that was too close to another was dropped."
+    :crowded_out(n) =>
+      "Your drawing grew, so {n} corners that were too close to others were dropped."
+    :picked_afresh => "Your drawing grew too big for your corners, so new ones were picked."
+  }
+
+  toasts.show(notice, kind: :warning, duration: 8s)
 }
 
 action write_out() {

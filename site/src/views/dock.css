@@ -16,6 +16,7 @@
 }
 
 p { font-style: italic; font-size: 1.08rem }
+p.refused { color: #ffd678 }
 
 .buttons, .tools, .samples {
   display: flex;

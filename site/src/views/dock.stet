@@ -10,7 +10,7 @@ import ./name_field { NameField }
 
 pub view Dock() {
   <section class="dock" aria-label="Controls" tabindex="-1">
-    <p role="status">{@advice}</p>
+    <p role="status" class.refused={@is_refused}>{@advice}</p>
     match hunt.phase {
       :drawing => <Drawing/>
       :searching(progress) => <Searching progress={progress}/>
@@ -27,7 +27,14 @@ live advice = match hunt.phase {
   :found(find) => "Found! {find.best.description()}"
 }
 
-live drawing_advice = if sketch.is_out_of_ink {
+live is_refused = lookout.tool == :corners and sketch.refusal is not none
+
+const gestures = "Tap a ring to remove it, or the drawing to add one. "
+  + "Drag a ring to move it, or onto another to join or part them."
+
+live drawing_advice = if lookout.tool == :corners and sketch.tracing is some(tracing) {
+  "{tracing.figure.corners.size} corners. {sketch.refusal?.reason else gestures}"
+} else if sketch.is_out_of_ink {
   "The pen has run dry. Undo a stroke, or find what you have."
 } else if sketch.tracing is some(tracing) {
   "{tracing.figure.corners.size} corners, and each will need a star."
@@ -114,6 +121,14 @@ view Tools() {
       on.click={lookout.pick_tool(:look)}
     >
       <Icon name={icons.hand}/>
+    </IconButton>
+    <IconButton
+      label="Corners"
+      aria-pressed={lookout.tool == :corners}
+      disabled={sketch.tracing is none}
+      on.click={lookout.pick_tool(:corners)}
+    >
+      <Icon name={icons.waypoints}/>
     </IconButton>
   </div>
 }

@@ -68,7 +68,7 @@ test "the drawing's controls fit a phone, either way up" {
   if each(false, true) { tab.add_touch_screen() }
   tab.visit("/")
   tab.set_frame_rate(5)
-  tools = ["Draw", "Look around", "Undo", "Redo", "Rub it out"]
+  tools = ["Draw", "Look around", "Corners", "Undo", "Redo", "Rub it out"]
   for (short, long) in [(320, 568), (360, 600), (360, 640), (375, 667), (390, 844)] {
     for (width, height) in [(short, long), (long, short)] {
       tab.resize(width, height)

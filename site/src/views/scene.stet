@@ -5,6 +5,7 @@ import ../paint/engraving { Style }
 import ../paint/night
 import ../paint/pen { Pen }
 import ../rules/artwork
+import ../rules/figure { Tracing }
 import ../rules/geometry { Bounds, Point, Pose }
 import ../rules/inking { Inking }
 import ../rules/samples { Sample }
@@ -24,6 +25,8 @@ pub fn paint(ink: Pen, dome: HTMLCanvasElement, size: Point, seconds: F64) {
   paint_atlas(ink, to_screen, size)
   match hunt.phase {
     :drawing if sketch.is_blank and library.count == 0 => paint_hint(ink, seconds)
+    :drawing if lookout.tool == :corners and sketch.tracing is some(tracing) =>
+      paint_choices(ink, tracing)
     :drawing => paint_sketch(ink)
     :searching(progress) => paint_search(ink, progress, to_screen)
     :found(find) => paint_find(ink, find, to_screen)
@@ -57,6 +60,22 @@ fn paint_sketch(ink: Pen) {
   chalk.paint_strokes(ink, sketch.strokes + [sketch.wet], lookout.pane, sketch.shown, 1.0)
   if sketch.shown == 1.0 and sketch.tracing is some(tracing) {
     chalk.paint_corners(ink, tracing.figure.corners, tracing.pose.then(lookout.pane), 1.0)
+  }
+}
+
+// The chalk stands back, so that it's plain which of its sides have lines.
+fn paint_choices(ink: Pen, tracing: Tracing) {
+  chalk.paint_strokes(ink, sketch.strokes + [sketch.wet], lookout.pane, 1.0, 0.4)
+  points = tracing.points().map(point => lookout.pane.place(point))
+  chalk.paint_skeleton(ink, tracing.figure.lines, points, "rgb(255 214 120)", 2.0)
+  chalk.paint_corners(ink, tracing.points(), lookout.pane, 1.0)
+
+  // A ring that's being dragged follows the pointer, on a thread.
+  drag = sketch.correction else return
+  if drag.is_drag and drag.ring_at(drag.from, tracing) is some(held) {
+    thread = [points[held], lookout.pane.place(drag.to)]
+    chalk.paint_skeleton(ink, [(0, 1)], thread, "rgb(255 255 255 / 0.6)", 1.0)
+    chalk.paint_corners(ink, [drag.to], lookout.pane, 1.0)
   }
 }
 

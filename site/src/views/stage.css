@@ -10,3 +10,4 @@ canvas {
 canvas:focus-visible { outline-offset: -4px }
 canvas:active { cursor: grabbing }
 canvas.drawing { cursor: crosshair }
+canvas.correcting { cursor: pointer }

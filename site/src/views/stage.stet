@@ -28,29 +28,45 @@ fn keep_painting(canvas: HTMLCanvasElement) {
 pub view Stage() {
   var pointers = gestures.Pointers.new()
   live can_draw = hunt.is_drawing and lookout.tool == :draw
+  live can_correct = hunt.is_drawing and lookout.tool == :corners
 
-  // The pointer that's drawing, if one is. Any other drags the sky.
+  // The pointer that's drawing or correcting, if one is. Any other drags the sky.
   var pen_id: Int? = none
 
-  // A second finger turns a stroke into a pinch.
+  // A second finger turns a stroke or a correction into a pinch.
   fn press(event: PointerEvent) {
     @pointers.press(event)
-    if @can_draw and event.button == 0 and @pointers.count() == 1 {
+    if (@can_draw or @can_correct) and event.button == 0 and @pointers.count() == 1 {
       @pen_id = event.id
-      sketch.put_pen_down(lookout.on_pane(event.x, event.y))
+      at = lookout.on_pane(event.x, event.y)
+      if @can_draw {
+        sketch.put_pen_down(at)
+      } else {
+        sketch.begin_correction(at, 1.0 / lookout.pane.scale())
+      }
     } else {
       @pen_id = none
-      sketch.drop_stroke()
+      sketch.cancel()
     }
   }
 
   fn move(event: PointerEvent) {
     drag = @pointers.move(event)
     if @pen_id == event.id {
-      sketch.move_pen(lookout.on_pane(event.x, event.y))
+      at = lookout.on_pane(event.x, event.y)
+      sketch.move_pen(at)
+      sketch.move_correction(at)
     } else {
       lookout.follow(drag else return)
     }
+  }
+
+  fn lift(event: PointerEvent) {
+    @pointers.lift(event)
+    sketch.lift_pen()
+    if @pen_id != event.id or not @can_correct { return sketch.cancel() }
+    sketch.move_correction(lookout.on_pane(event.x, event.y))
+    sketch.end_correction()
   }
 
   <canvas
@@ -59,16 +75,14 @@ pub view Stage() {
     aria-label="The night sky"
     tabindex="0"
     class.drawing={@can_draw}
+    class.correcting={@can_correct}
     on.mount={await keep_painting(element)}
     on.pointerdown={press(event)}
     on.pointermove={move(event)}
-    on.pointerup={
-      @pointers.lift(event)
-      sketch.lift_pen()
-    }
+    on.pointerup={lift(event)}
     on.pointercancel={
       @pointers.cancel(event)
-      sketch.drop_stroke()
+      sketch.cancel()
     }
     on.contextmenu={event.prevent_default()}
     on.wheel.prevent={lookout.follow(gestures.wheel(event, always_zooms: true))}
