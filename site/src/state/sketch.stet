@@ -34,6 +34,7 @@ pub live sample = Sample.all.first_where(idea => full_size(idea) == @strokes)
 pub live is_blank = @strokes.is_empty() and @wet.is_empty()
 pub live can_undo = @history.can_undo()
 pub live can_redo = @history.can_redo()
+pub live is_corrected = @choices is not none
 pub live is_out_of_ink = @drawn.is_out_of_ink()
 
 pub fn put_pen_down(point: Point) {
@@ -82,6 +83,8 @@ pub fn cancel() {
   @drawn.drop_stroke()
   (@correction, @refusal) = (none, none)
 }
+
+pub fn pick_for_me() { change_to(@drawn.uncorrected()) }
 
 pub fn clear() { change_to(Drawing()) }
 

@@ -2,7 +2,7 @@
   position: absolute;
   z-index: 2;
   inset: auto 8px max(14px, env(safe-area-inset-bottom));
-  max-width: 610px;
+  max-width: 680px;
   margin-inline: auto;
   padding: 12px 18px 14px;
   display: grid;
@@ -18,7 +18,10 @@
 p { font-style: italic; font-size: 1.08rem }
 p.refused { color: #ffd678 }
 
-.buttons, .tools, .samples {
+/* There's always room for the advice on corners, so picking that tool never covers a ring. */
+.dock:has(.tools) p { min-height: 2lh; margin: 0; align-content: center }
+
+.buttons, .tools, .samples, .next {
   display: flex;
   align-items: center;
   justify-content: center;
@@ -26,7 +29,7 @@ p.refused { color: #ffd678 }
 }
 
 .buttons { gap: 8px 14px }
-.samples, .wide { flex: 1 }
+.samples, .next, .wide { flex: 1 }
 input { width: 0 }
 .tally { color: #ffd678; font-variant-numeric: tabular-nums }
 .samples button { flex: 1; padding-inline: 6px }
@@ -38,9 +41,19 @@ input { width: 0 }
   .tools { gap: 0 }
 }
 
-@media (width < 600px) {
-  .dock { padding: 10px; gap: 6px }
-  p { font-size: 0.95rem }
-  .buttons { flex-wrap: wrap }
-  .samples, button.wide { flex-basis: 100% }
+/* On a phone, everything closes up to leave the pane clear. */
+@media (width < 700px) or (height < 500px) {
+  .dock { padding: 8px; gap: 6px }
+  p { font-size: 0.92rem; line-height: 1.3 }
+  .buttons { flex-wrap: wrap; column-gap: 6px }
+  .samples, .next { gap: 4px }
+  .samples button, .next button { padding-inline: 5px; font-size: 0.9rem }
+}
+
+@media (width < 560px) {
+  .samples, .next { flex-basis: 100% }
+}
+
+@media (width < 430px) {
+  .dock:has(.tools) p { min-height: 3lh }
 }

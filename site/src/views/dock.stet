@@ -68,10 +68,15 @@ view Drawing() {
         }
       </div>
     } else {
-      <button class="primary wide" disabled={sketch.tracing is none} on.click={hunt.begin()}>
-        <Icon name={icons.sparkles}/>
-        "Find it in the stars"
-      </button>
+      <div class="next">
+        <button disabled={not sketch.is_corrected} on.click={sketch.pick_for_me()}>
+          "Pick for me"
+        </button>
+        <button class="primary wide" disabled={sketch.tracing is none} on.click={hunt.begin()}>
+          <Icon name={icons.sparkles}/>
+          "Find it in the stars"
+        </button>
+      </div>
     }
   </div>
 }

@@ -74,7 +74,15 @@ test "the drawing's controls fit a phone, either way up" {
       tab.resize(width, height)
       expect_controls_fit(tab, tools + ["Teapot", "Cat", "Boat", "Whale", "Rocket"])
       tab.click("Boat")
-      expect_controls_fit(tab, tools + ["Find it in the stars"])
+      expect_controls_fit(tab, tools + ["Pick for me", "Find it in the stars"])
+      top = tab.bounding_box(css(".dock")).y
+      tab.click("Corners")
+      expect_controls_fit(tab, tools + ["Pick for me", "Find it in the stars"])
+
+      // The advice is longer now, and hides none of the pane, nor anything that could be seen
+      // before.
+      pane = camera.pane_in(F64(width), F64(height))
+      expect tab.bounding_box(css(".dock")).y + 0.1 >= top >= pane.origin.y + 500.0 * pane.scale()
       wait(1s)
       tab.click("Rub it out")
       wait(1s)

@@ -295,3 +295,36 @@ test "a stroke that leaves the corners bunched has them picked afresh, and the p
   expect tab.has_text(css(".toast"), "new ones were picked")
   expect has_ring(tab, Point { x: 1160.0, y: 300.0 })
 }
+
+test "Pick for me brings back the page's corners, as one step among the strokes and corrections" {
+  set_time_limit(120s)
+  tab = correcting(kite)
+  expect tab.is_disabled("Pick for me")
+  draw(tab, [(760, 260)])
+  tab.click("Draw")
+  draw(tab, [(640, 520), (700, 600)])
+  chosen = [(640, 120), (640, 520), (520, 260), (700, 600)]
+  expect shows_corners(tab, chosen) and not tab.is_visible(css(".toast"))
+  tab.click("Pick for me")
+  expect shows_corners(tab, chosen[..] + [(760, 260)]) and tab.is_disabled("Pick for me")
+  find_it(tab)
+  tab.click("Back to my drawing")
+  wait(1s)
+  for spots in [chosen[..], chosen[..3], kite[..4]] {
+    tab.click("Undo")
+    expect shows_corners(tab, spots)
+  }
+
+  for _ in 0..3 { tab.click("Redo") }
+  find_it(tab)
+  expect kept(tab).stars.map(it => Int(it)).sorted() == [36, 54, 64, 800, 901]
+}
+
+test "Pick for me brings back the page's lines, and the keys still work once it's disabled" {
+  tab = correcting(box)
+  draw(tab, [(440, 140), (840, 140)])
+  tab.click("Pick for me")
+  expect shown_lines(tab, box_corners) == [(0, 1), (0, 3), (1, 2), (2, 3)]
+  tab.press("ctrl+z")
+  expect shown_lines(tab, box_corners) == [(0, 3), (1, 2), (2, 3)]
+}
