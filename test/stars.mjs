@@ -94,6 +94,10 @@ async function expectStars(page, title, canvas, view, extras = []) {
 
 const starsOf = saved => new Set(saved.constellations.flatMap(it => it.stars));
 
+const loneStarsOf = saved => new Set(saved.constellations.flatMap(
+  ({ stars, figure }) => stars.filter((_, corner) => !figure.lines.flat().includes(corner)),
+));
+
 // A star's disc grows with its brightness, and slowly as the sky is magnified.
 const disc = (star, scale) => (0.55 + 0.3 * Math.sqrt(star.brightness)) * scale ** 0.4;
 
@@ -108,11 +112,14 @@ function expectNight(page, title, camera, named) {
   return expectStars(page, title, night, { ...camera, scale, middle: { x: 640, y: 325 } });
 }
 
-// Bright stars have points, and a constellation's are bolder.
-function onPaper(selector, scale, named) {
+// Bright stars have points, and a constellation's are bolder. The circle round one that has no line
+// may be too small to be hidden with the lines.
+function onPaper(selector, scale, saved) {
+  const [named, circled] = [starsOf(saved), loneStarsOf(saved)];
   const extent = star => 0.5 + Math.max(
     (star.brightness >= 14 ? 2.2 : 0.85) * disc(star, scale),
     named.has(star.number) ? disc(star, scale) + 1.8 : 0,
+    circled.has(star.number) ? disc(star, scale) + 7.3 * Math.sqrt(scale) : 0,
   );
   return { selector, sharpness: 3, lightness: -1, isStarlike: red => red < 140, extent };
 }
@@ -151,13 +158,13 @@ await withPage(async page => {
   for (const shown of [firstConstellations(0), saved]) {
     await page.visit("/?view=chart", shown);
     const view = { center: { x: 0, y: 0 }, middle: { x: 400, y: 400 }, scale: 0.35, turn: 0 };
-    await expectStars(page, "the chart", onPaper("#chart", 0.35, starsOf(shown)), view, key);
+    await expectStars(page, "the chart", onPaper("#chart", 0.35, shown), view, key);
   }
 
-  for (const [i, { name, stars: own }] of saved.constellations.entries()) {
+  for (const [i, own] of saved.constellations.entries()) {
     const camera = closeUp(places[i]);
     const scale = 1.1 * 260 / camera.span;
-    const plate = onPaper(`li:nth-child(${i + 1}) canvas`, scale, new Set(own));
-    await expectStars(page, name, plate, { ...camera, scale, middle: { x: 130, y: 130 } });
+    const plate = onPaper(`li:nth-child(${i + 1}) canvas`, scale, { constellations: [own] });
+    await expectStars(page, own.name, plate, { ...camera, scale, middle: { x: 130, y: 130 } });
   }
 });

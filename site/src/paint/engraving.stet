@@ -3,7 +3,7 @@ import browser
 import ../rules/artwork { Artwork }
 import ../rules/geometry { Point, Pose }
 import ../rules/inking { Inking }
-import ../rules/sky
+import ../rules/sky { StarId }
 import ./night
 import ./pen { Pen, add_circle, add_path, stroke }
 
@@ -23,6 +23,7 @@ pub fn paint(ink: Pen, artwork: Artwork, style: Style) {
   paint_outline(ink, artwork.outline, style)
   paint_lines(ink, artwork, style, 1.0)
   paint_stars(ink, artwork, style)
+  paint_circles(ink, artwork, style)
 }
 
 fn add_paths(ink: Pen, paths: [List<Point>], to_screen: Pose) {
@@ -75,10 +76,14 @@ pub fn paint_lines(ink: Pen, artwork: Artwork, style: Style, joined: F64) {
   stroke(ink, style.palette.line, 0.9 * style.opacity, 1.2 * style.weight())
 }
 
+fn star_radius(star: StarId, style: Style) -> F64 {
+  night.star_radius(sky.brightness(star), style.to_screen.scale()) + 1.2 * style.weight()
+}
+
 pub fn paint_stars(ink: Pen, artwork: Artwork, style: Style) {
   for star in artwork.stars {
     at = style.to_screen.place(sky.position(star))
-    radius = night.star_radius(sky.brightness(star), style.to_screen.scale()) + 1.2 * style.weight()
+    radius = star_radius(star, style)
     if style.palette == :starlight {
       pen.glow(ink, at, radius * 5.5, "255 226 160", 0.6 * style.opacity)
     }
@@ -88,6 +93,21 @@ pub fn paint_stars(ink: Pen, artwork: Artwork, style: Style) {
     ink.fill_style = "rgb({style.palette.star} / {style.opacity})"
     ink.fill()
   }
+}
+
+// A star that has no line would be lost among the others. Any star that's under its circle shows
+// through.
+pub fn paint_circles(ink: Pen, artwork: Artwork, style: Style) {
+  ink.begin_path()
+  for star in artwork.lone_stars {
+    at = style.to_screen.place(sky.position(star))
+    add_circle(ink, at, star_radius(star, style) + 5.0 * style.weight())
+  }
+
+  ink.save()
+  ink.global_composite_operation = if style.palette == :print { :darken } else { :lighten }
+  stroke(ink, style.palette.figure, 0.95 * style.opacity, 2.2 * style.weight())
+  ink.restore()
 }
 
 fn name_font(size: F64) -> Text { "italic {size}px {pen.typeface}" }

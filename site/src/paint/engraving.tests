@@ -2,11 +2,13 @@ import math { tau }
 import random
 import test_tabs { BrowserTab, TestColor, css }
 import ../rules/atlas { Atlas, Constellation }
+import ../rules/drawing { Drawing }
 import ../rules/geometry { polar }
-import ../rules/helpers { figure_of, path }
+import ../rules/helpers { figure_of, path, traced, with_gesture, with_stroke }
 import ../rules/warp { Warp }
 import ../steps {
-  Sight, advice, best_match, draw, find_it, name_it, next_frame, on_night, on_paper, open_page, open_with, saved_atlas,
+  Sight, advice, best_match, draw, find_it, name_it, next_frame, on_night, on_paper, open_page,
+  open_with, saved_atlas,
 }
 
 with test_tabs
@@ -14,21 +16,37 @@ with test_tabs
 // The drawing is gold on the night and rust on paper. Its hatching is much fainter.
 fn is_drawings_color(color: TestColor) -> Bool { color.r > 130 and color.r - color.b > 85 }
 
-// Whether this point of the figure is bare, and has the drawing's color close round it. One of the
-// six sides may be tinted by a star that happens to lie under the ring.
-fn is_ringed(tab: BrowserTab, sight: Sight, shown: Constellation, point: Point) -> Bool {
+// A constellation's star is white on the night and nearly black on paper.
+fn is_stars_color(sight: Sight, color: TestColor) -> Bool {
+  if sight.canvas == steps.night { color.b > 200 } else { color.r + color.g + color.b < 130 }
+}
+
+type Mark = hollow_ring | circled_star | other
+
+// What's at this point of the figure. A ring or a circle has the drawing's color close round it,
+// though one of the six sides may be tinted by a star that happens to lie under it.
+fn mark_at(tab: BrowserTab, sight: Sight, shown: Constellation, point: Point) -> Mark {
   center = sight.to_canvas.place(Warp(shown.figure.corners, shown.positions()).place(point))
+  has_star = is_stars_color(sight, tab.color_at(sight.canvas, center.x, center.y))
+  radii = if has_star { circle_radii[..] } else { ring_radii[..] }
   var gaps = 0
   for side in List.filled_by(6, i => polar(1.0, tau * F64(i) / 6.0)) {
     if not radii.any(radius => is_drawn_on(tab, sight, center + side * radius)) { gaps += 1 }
-    if gaps > 1 { return false }
+    if gaps > 1 { return :other }
   }
 
-  not is_drawn_on(tab, sight, center)
+  if has_star {
+    :circled_star
+  } else if is_drawn_on(tab, sight, center) {
+    :other
+  } else {
+    :hollow_ring
+  }
 }
 
 // In pixels. Whole steps could skip the one pixel that a thin line fills.
-const radii = List.filled_by(11, i => 2.0 + 0.5 * F64(i))
+const ring_radii = List.filled_by(11, i => 2.0 + 0.5 * F64(i))
+const circle_radii = List.filled_by(21, i => 3.5 + 0.5 * F64(i))
 
 fn is_drawn_on(tab: BrowserTab, sight: Sight, at: Point) -> Bool {
   is_drawings_color(tab.color_at(sight.canvas, at.x, at.y))
@@ -52,19 +70,53 @@ test "the crown's eye that gets no star is a ring on the find, the chart and the
   king = Constellation("King", face, best_match(face, Atlas()))
   eyes = [Point { x: -175.0 }, Point { x: 175.0 }]
   expect eyes.map(eye => face.corners.has(eye)) == [true, false]
-  expect eyes.map(eye => is_ringed(tab, on_night(king, 1.0), king, eye)) == [false, true]
+  expect eyes.map(eye => mark_at(tab, on_night(king, 1.0), king, eye))
+    == [:circled_star, :hollow_ring]
 
   name_it(tab, "King")
   expect saved_atlas(tab).constellations == [king]
   tab.click("Star chart 1")
   next_frame()
   for sight in on_paper(tab, king) {
-    expect eyes.map(eye => is_ringed(tab, sight, king, eye)) == [false, true]
+    expect eyes.map(eye => mark_at(tab, sight, king, eye)) == [:circled_star, :hollow_ring]
+  }
+}
+
+test "the crown gives up two corners for its other eye, and each eye is then a circled star" {
+  set_time_limit(120s)
+  tab = open_page()
+  for spots in [crown[..], [(570, 320)], [(710, 320)]] { draw(tab, spots) }
+  tab.click("Corners")
+  draw(tab, [(710, 320)])
+  expect advice(tab).starts_with("14 corners. That's as many as there can be.")
+  for spot in [(740, 440), (540, 440), (714, 323), (640, 500)] { draw(tab, [spot]) }
+  expect advice(tab).starts_with("14 corners. Tap a ring")
+  find_it(tab)
+
+  var drawn = Drawing()
+  for spots in [crown[..], [(570, 320)], [(710, 320)]] { drawn = with_stroke(drawn, spots) }
+  for spot in [(740, 440), (540, 440), (714, 323), (640, 500)] {
+    drawn = with_gesture(drawn, [spot])
+  }
+
+  face = traced(drawn).figure
+  king = Constellation("King", face, best_match(face, Atlas()))
+  eyes = [Point { x: -175.0 }, Point { x: 175.0 }]
+  expect eyes.all(eye => face.corners.has(eye))
+  expect eyes.all(eye => mark_at(tab, on_night(king, 1.0), king, eye) == :circled_star)
+
+  name_it(tab, "King")
+  expect saved_atlas(tab).constellations == [king]
+  tab.click("Star chart 1")
+  next_frame()
+  for sight in on_paper(tab, king) {
+    expect face.corners.filter(it => mark_at(tab, sight, king, it) != :other).sorted_by(it => it.x)
+      == eyes
   }
 }
 
 // There are 18 taps for 14 stars. A finger may slip a little as it taps.
-test "in any saved figure, each tap has a star or else a ring, wherever it's shown" {
+test "in any saved figure, each tap has a circled star or else a ring, wherever it's shown" {
   set_time_limit(120s)
   var rng = random.new(each(0, 1, 2, 14))
   taps = List.filled_by(18, i => {
@@ -77,14 +129,14 @@ test "in any saved figure, each tap has a star or else a ring, wherever it's sho
   var saved = Atlas()
   expect saved.add(named)
   spots = dots.strokes.map(stroke => geometry.Bounds.around(stroke).middle())
-  are_bare = spots.map(spot => not dots.corners.has(spot))
-  expect are_bare.count(it => it) == 4
+  marks = spots.map(spot => if dots.corners.has(spot) { Mark.circled_star } else { :hollow_ring })
+  expect marks.count(it => it == :hollow_ring) == 4 and dots.lines == []
 
   tab = open_with(saved, "/")
-  expect spots.map(spot => is_ringed(tab, on_night(named, 0.5), named, spot)) == are_bare
+  expect spots.map(spot => mark_at(tab, on_night(named, 0.5), named, spot)) == marks
   tab.click("Star chart 1")
   next_frame()
   for sight in on_paper(tab, named) {
-    expect spots.map(spot => is_ringed(tab, sight, named, spot)) == are_bare
+    expect spots.map(spot => mark_at(tab, sight, named, spot)) == marks
   }
 }

@@ -13,6 +13,8 @@ pub const close_up_pose = Pose { axis: Point { x: 0.74 } }
 pub data Artwork {
   stars: List<StarId>,
   lines: List<(StarId, StarId)>,
+  // The stars that have no line, such as an eye's.
+  lone_stars: List<StarId>,
   outline: Inking,
   hatching: Hatching,
   circle: Circle,
@@ -27,9 +29,11 @@ pub fn Artwork.new(figure: Figure, stars: [StarId]) -> Artwork {
   warp = Warp(figure.corners, stars.map(sky.position))
   flat = hatching.hatch(figure)
   outline = Inking(figure, warp)
+  lines = figure.lines.map(((from, to)) => (stars[from], stars[to]))
   Artwork {
     stars: stars.list(),
-    lines: figure.lines.map(((from, to)) => (stars[from], stars[to])),
+    lone_stars: stars.filter(star => lines.all(line => line.0 != star and line.1 != star)),
+    lines,
     circle: Circle.around(outline.strokes().flat_map(path => path)),
     outline,
     hatching: Hatching { tone: warp.place_paths(flat.tone), shade: warp.place_paths(flat.shade) },

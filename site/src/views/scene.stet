@@ -125,4 +125,5 @@ fn paint_find(ink: Pen, find: Find, to_screen: Pose) {
 
   engraving.paint_lines(ink, find.artwork, style, joined)
   engraving.paint_stars(ink, find.artwork, style)
+  engraving.paint_circles(ink, find.artwork, Style { ..style, opacity: bent })
 }
