@@ -4,7 +4,7 @@ import math { pi, tau }
 import ../rules/artwork { Artwork }
 import ../rules/camera
 import ../rules/geometry { Circle, Point, Pose, polar }
-import ../rules/labels
+import ../rules/labels { Tie }
 import ../rules/sky
 import ./engraving { Palette, Style }
 import ./night
@@ -44,9 +44,28 @@ fn paint_names(ink: Pen, named: [(Str, Artwork)], style: Style) {
     figure: picture.points_at(to_chart),
   })
 
-  for i, at in labels.place(wanted, Circle { center: middle, radius: rim }) {
-    engraving.paint_name(ink, named[i].0, at, name_size, style)
+  middles = labels.place(wanted, Circle { center: middle, radius: rim })
+  stars =
+    named.flat_map(((_, picture)) => picture.stars.map(star => to_chart.place(sky.position(star))))
+  paint_ties(ink, labels.ties(wanted, middles, stars))
+  for i, at in middles { engraving.paint_name(ink, named[i].0, at, name_size, style) }
+}
+
+// A tie is a dashed arrow in the names' ink, so that it's like neither a drawing nor a line between
+// stars.
+fn paint_ties(ink: Pen, ties: [Tie]) {
+  ink.save()
+  ink.begin_path()
+  for Tie { from, to } in ties {
+    add_path(ink, [from, to])
+    for turn in [-0.45, 0.45] {
+      add_path(ink, [to, to + polar(4.5, (from - to).angle() + turn)])
+    }
   }
+
+  ink.set_line_dash([4.5, 2.5])
+  pen.stroke(ink, Palette.print.star, 1.0, 0.9)
+  ink.restore()
 }
 
 // One constellation, close up and upright, among the stars that are round it.

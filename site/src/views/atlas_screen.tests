@@ -183,3 +183,44 @@ test "a plate leads to its constellation in the sky, even from the middle of a s
   next_frame()
   expect close_up(saved.constellations[1]).all(star => is_lit(tab, star))
 }
+
+// Whether a dashed line runs straight up from the middle of the chart, toward these stars.
+fn has_dashes_below(tab: BrowserTab, stars: [Point]) -> Bool {
+  side = tab.bounding_box(css("#chart")).width
+  figure = geometry.Bounds.around(stars.map(star => on_chart(star) * side))
+  (bottom, top) = (side / 2.0 - 10.0, figure.high.y)
+  columns = List.filled_by(
+    ((figure.high.x - figure.low.x) * 2.0).to_int_clamped(),
+    i => figure.low.x + F64(i) / 2.0,
+  )
+  columns.any(x => {
+    if [0.0, 3.0].all(step => tab.color_at(css("#chart"), x, bottom - step).r > 60) { return false }
+    column = List.filled_by(
+      60,
+      i => tab.color_at(css("#chart"), x, bottom + (top - bottom) * F64(i) / 60.0).r < 100,
+    )
+    30 <= column.count(it => it) <= 52
+  })
+}
+
+test "a long name that lands far from its figure is tied to it by dashes, on screen and on paper" {
+  set_time_limit(240s)
+  tab = open_page()
+  for idea in ["Teapot", "Cat", "Boat", "Whale", "Rocket"] {
+    tab.click(idea)
+    find_it(tab)
+    tab.click("Name it")
+    wait(2s)
+  }
+
+  boat = steps.saved_atlas(tab).constellations[2].positions()
+  tab.click("Star chart 5")
+  next_frame()
+  expect not has_dashes_below(tab, boat)
+  tab.click("Rename The Boat")
+  tab.type("New name", "🌟".repeat(40))
+  tab.press("enter")
+  expect has_dashes_below(tab, boat)
+  tab.set_printing(true)
+  expect has_dashes_below(tab, boat)
+}
