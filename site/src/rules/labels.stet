@@ -10,8 +10,11 @@ const gap = 4.0
 // Gives the middle of each name. It goes on whichever side of its figure has the least in the way.
 pub fn place(wanted: [Wanted], within: Circle) -> List<Point> {
   ink = wanted.flat_map(it => it.figure)
-  var placed = List<Bounds>()
-  for it in wanted {
+  var placed = List<Bounds>(), middles = List.filled(wanted.size, Point {})
+
+  // A very long name has hardly any choice, so it goes first, and the others make way.
+  for i in List.filled_by(wanted.size, n => n).sorted_by(n => wanted[n].size.x <= within.radius) {
+    it = wanted[i]
     best = choices(it)
       .map(middle => drawn_in(box_at(middle, it.size), within))
       .min_by(
@@ -19,9 +22,10 @@ pub fn place(wanted: [Wanted], within: Circle) -> List<Point> {
           + 100 * placed.count(other => box.overlaps(other))
       )
     placed.push(best else panic("there are always choices"))
+    middles[i] = placed[placed.size - 1].middle()
   }
 
-  placed.map(box => box.middle())
+  middles
 }
 
 // A line from the edge of a name to a point of its figure.

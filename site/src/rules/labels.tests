@@ -24,6 +24,12 @@ test "a long name by the rim stays on the chart, and off its own figure" {
   expect (middle + Point { x: 200.0, y: 6.0 }).length() <= 300.0 and middle.y > 200.0
 }
 
+test "a name that can only go across the middle isn't written over an earlier one" {
+  [short, long] = place([square_at(0, -30), square_at(200, 150, name_width: 599.0)], disc)
+    else panic("there are two names")
+  expect short == Point { y: -60.0 } and long.length() < 2.0
+}
+
 const below = Point { y: 30.0 }
 
 test "a name that's just below its figure needs no tie, until another figure is nearly as near" {
