@@ -43,10 +43,10 @@ pub fn traced(drawn: Drawing) -> Tracing {
   figure.trace(drawn.strokes, 1.0, chosen: drawn.choices) else panic("it can be found")
 }
 
-// The figure's corners, to the nearest pixel.
-fn corner_spots(tracing: Tracing) -> List<(Int, Int)> {
+// The figure's corners, to the nearest pixel. One that's halfway always goes to the next.
+pub fn corner_spots(tracing: Tracing) -> List<(Int, Int)> {
   tracing.figure.corners
-    .map(corner => tracing.pose.then(pane).place(corner))
+    .map(corner => tracing.pose.then(pane).place(corner) + Point { x: 0.0013, y: 0.0013 })
     .map(at => (at.x.round().to_int_clamped(), at.y.round().to_int_clamped()))
 }
 
