@@ -25,6 +25,10 @@ pub fn Artwork.new(figure: Figure, stars: [StarId]) -> Artwork {
   // It shows the constellation's stars, and no line leads to any other.
   claim result.stars == stars
   claim every line in result.lines { stars.has(line.0) and stars.has(line.1) }
+  claim every star: StarId {
+    result.lone_stars.has(star)
+      == (stars.has(star) and not any line in result.lines { line.0 == star or line.1 == star })
+  }
 
   warp = Warp(figure.corners, stars.map(sky.position))
   flat = hatching.hatch(figure)

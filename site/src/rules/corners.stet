@@ -90,6 +90,8 @@ fn flattest(path: [Point], margin: Int) -> Int {
 }
 
 pub fn put_widest_pair_first<T>(edit corners: [T], point_of: fn(T) -> Point) {
+  claim is_permutation(corners, old corners)
+
   if corners.size < 2 { return }
   points = corners.map(corner => point_of(corner))
   var first = 0, second = 1

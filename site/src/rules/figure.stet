@@ -47,6 +47,26 @@ fn pose_in(bounds: Bounds) -> Pose {
 // It's none for a drawing that has fewer than two corners, or is smaller than `least_size`. Without
 // `chosen`, the page picks the corners.
 pub fn trace(drawing: [List<Point>], least_size: F64, chosen: Choices? = none) -> Tracing? {
+  // The figure has a corner for each one that was chosen, and no other.
+  claim if chosen is some(choices) and result is some(tracing) {
+    is_permutation(tracing.rings, choices.corners)
+      and identical(
+        tracing.figure.corners,
+        tracing.rings.map(ring => corner_on(tracing.pose.inverse(), ring.point)),
+      )
+  }
+
+  // It has each line that was joined by hand, and none that was parted.
+  claim if chosen is some(choices) and result is some(tracing) {
+    every to in 0..tracing.rings.size {
+      every from in 0..to {
+        if choices.is_joined(tracing.rings[from].id, tracing.rings[to].id) is some(is_joined) {
+          corners.are_joined(tracing.figure.lines, from, to) == is_joined
+        }
+      }
+    }
+  }
+
   bounds = bounds_of(drawing)
   if bounds.longer_side() < least_size { return none }
   pose = pose_in(bounds)

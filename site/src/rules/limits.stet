@@ -18,8 +18,20 @@ const least_span = 0.49999999
 
 pub fn are_apart(a: Point, b: Point, side: F64) -> Bool { a.distance(b) >= least_gap * side }
 
+pub spec fn are_kept(points: [Point], side: F64) -> Bool {
+  2 <= points.size <= 14
+    and (every j in 0..points.size {
+      every i in 0..j { points[i].distance(points[j]) >= 0.11499999 * side }
+    })
+    and any a in points {
+      any b in points { a.distance(b) >= 0.49999999 * side }
+    }
+}
+
 // The first limit that these corners break, in a drawing whose longer side is `side`.
 pub fn broken_by(points: [Point], side: F64) -> Refusal? {
+  claim (result is none) == are_kept(points, side)
+
   if points.size > corners.max_count { return :too_many }
   if points.size < 2 { return :too_few }
   for j in 0..points.size {
