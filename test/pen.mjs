@@ -1,5 +1,6 @@
 #!/usr/bin/env node
-// The pen runs dry after 3,000 points, and the fullest drawing can still be found and kept.
+// The pen runs dry after 3,000 points, and the fullest drawing can still be corrected, found and
+// kept.
 import assert from "node:assert/strict";
 import { withPage } from "./support/page.mjs";
 
@@ -70,6 +71,13 @@ await withPage(async page => {
 
   await draw(points.slice(2000));
   assert.equal(await page.advice(), dry);
+
+  // Corners take no ink. The end of the short stroke has one, which is taken away and put back.
+  await page.click("Corners");
+  await draw([aside[0]]);
+  assert.match(await page.advice(), /^13 corners\. Tap a ring/);
+  await draw([aside[0]]);
+  assert.match(await page.advice(), /^14 corners\. Tap a ring/);
   await page.click("Find it in the stars");
   await page.frames(50);
   assert.match(await page.advice(), /^Found! 14 stars/);

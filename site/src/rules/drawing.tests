@@ -90,3 +90,14 @@ test "a drawing that has 14 corners gives a later stroke none, and may then be p
   wide = with_stroke(corrected, [(1160, 300)])
   expect wide.loss == :picked_afresh and wide.choices is none
 }
+
+test "if the page's own corners are bunched, only a change that spreads them is allowed" {
+  var bunched = with_stroke(with_stroke(Drawing(), [(1140, 300)]), [(260, 100), (380, 100)])
+  for i in 0..6 {
+    (x, y) = (140 + 240 * (i % 2), 220 + 120 * (i / 2))
+    bunched = with_stroke(bunched, [(x, y), (x + 120, y)])
+  }
+
+  expect with_gesture(bunched, [(140, 220), (500, 460)]) fails limits.Refusal.too_bunched
+  expect with_gesture(bunched, [(140, 220), (1140, 300)]).choices is not none
+}
