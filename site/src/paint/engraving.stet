@@ -98,6 +98,7 @@ pub fn paint_stars(ink: Pen, artwork: Artwork, style: Style) {
 // A star that has no line would be lost among the others. Any star that's under its circle shows
 // through.
 pub fn paint_circles(ink: Pen, artwork: Artwork, style: Style) {
+  if artwork.lone_stars.is_empty() { return }
   ink.begin_path()
   for star in artwork.lone_stars {
     at = style.to_screen.place(sky.position(star))
