@@ -63,8 +63,8 @@ The ties and the edges are settled like this:
 
 - A press that never strays more than 10 pixels is a tap, at the place where it began. A drag that
   doesn't begin on a ring is refused. Undo in the middle of a gesture cancels only that gesture.
-- Exactly 20 pixels, 11.5% or half is allowed. The reason that's given is the first that applies, in
-  the order above.
+- Exactly 20 pixels, 11.5% or half is allowed. The reason that's given is the first that applies:
+  the reach, and then the limits in their order.
 - Of two rings that are equally near, the one that the search places first wins. Of two points of
   the drawing, the one that was drawn first does.
 - A ring that's let go nearer to its own place than to any other ring is moved, and not joined. If
@@ -72,8 +72,10 @@ The ties and the edges are settled like this:
 - A dot is a mark that's less than 11.5% of the drawing across, counting strokes whose ends meet as
   one. Its middle can be tapped as well as its ink.
 - A corner is the child's once the child has added or moved it. Of the page's crowded corners, one
-  that was joined or parted by hand is dropped last. Between equals, the newer one is dropped.
-- A new stroke may get a corner where one was taken away, but only if it has a bend or an end there.
+  that was joined or parted by hand is dropped last. Between equals, the one that was picked or added
+  later is dropped.
+- A later stroke's own corners are picked from that stroke alone. So it may get one where a corner was
+  taken away, if it bends or ends there.
 - The page's own pick can break the third limit, when a far-off dot gets no corner. Then the only
   change that's allowed is one that meets it.
 
@@ -102,6 +104,15 @@ These are proved too:
 - A damaged chart keeps each sound constellation, in its order, unless it shares a star with an
   earlier one that was kept, and the rest are counted. Splitting the saved text into constellations,
   and showing and saving what's kept, are only tested.
+- A corrected drawing keeps the three limits, give or take a hundred-millionth of its side. A change
+  that has been worked out from a gesture is refused exactly when it would break one. It alters no
+  stroke, no corner but its own, and no joining or parting of any other pair.
+- A later stroke keeps every joining and parting, unless it's marked as having had the corners picked
+  afresh. It keeps every corner too, unless it's marked as having lost some. Short of picking afresh,
+  a corner is dropped only for one that crowds it, and the child's never for the page's.
+- The figure that's traced from a corrected drawing has exactly the chosen corners, every line that
+  was joined by hand between them, and none that was parted.
+- The stars that are listed for circling are exactly those that have no line.
 - A drawing never has more than 3,000 points. The pen isn't dry until it has that many, and keeps
   the stroke that it ran dry in.
 
@@ -114,14 +125,18 @@ circles and shows its find. No proof reaches a canvas.
 **Checked as it runs:** a figure has 2 to 14 corners, a name has 1 to 40 characters, an idea fits in
 the pen, and a winner is asked for only once the search is over.
 
-**Only tested:** picking the corners, the bending, the taps' rings, and all that the page shows and does.
+**Only tested:** the page's own picking of corners and lines, which change a gesture asks for and where
+a corner lands, the bending, the taps' rings, the names' ties, and all that the page shows and does.
+That includes Undo and Redo, that a refusal is no step, that a marked loss gets its notice, and that
+the search is given the figure that the Corners tool shows.
 
 - test/stars.mjs reads every pixel of five views of the night, an empty and a filled chart, and 14
   plates. It hides lines and words to do that, and doesn't look while the view is swinging. It would
-  miss a false star that's within a real one's glow.
+  miss a false star that's within a real one's glow, or on paper within its circle.
 - test/paper.mjs prints to PDF on A4, Letter and A5, both ways up. The chart is whole and alone on
   the first sheet, and the plates follow in rows of three, each on one sheet with its words.
-- test/pen.mjs runs the pen dry on the page, undoes that, and finds and names the fullest drawing.
+- test/pen.mjs runs the pen dry on the page, undoes that, and corrects, finds and names the
+  fullest drawing.
 
 **How a named constellation can be lost.** Browsers have no lock on their storage, so if two tabs
 save within a few milliseconds, one change may be lost. A browser that's killed may lose what was
@@ -159,7 +174,9 @@ keeps the old text in the browser under "atlas.unread", but the page can't bring
   chart and its plate.
 - **A name on the chart is tied to its figure** by a fine dashed arrow, unless it's plainly nearest
   to it. That means within 14 of the chart's 800 pixels, with every other figure at least twice as
-  far away and 10 more. On the night, a name always hangs just below its figure, and has no tie.
+  far away and 10 more. The arrow ends on the drawing, clear of constellations' stars and of other
+  figures where it can. A name that's wider than half the sky is placed first, and the others make
+  way. On the night, a name always hangs just below its figure, and has no tie.
 
 ## The code
 
@@ -167,8 +184,10 @@ The page is all in site/src.
 
 - rules/ has no vars or views, and has all the claims. A drawing goes through `figure`, `outlines`
   and `corners`, then `search`, `anchors`, `fit`, `matches` and `polish`, and then `warp`, `inking`
-  and `hatching`, and ends in `atlas`. `drawing` has the pen, `candidates` says which fits count and
-  which changes are allowed, `rescue` reads a damaged atlas, and rules/proofs/ has the lemmas.
+  and `hatching`, and ends in `atlas`. `drawing` has the pen. `gesture` turns a tap or a drag into
+  a change to the drawing's `choices`, which keep to the `limits`. `candidates` says which fits count
+  and which changes of star are allowed, `labels` places and ties the names, `rescue` reads a damaged
+  atlas, and rules/proofs/ has the lemmas.
 - state/ has what changes: the sketch, the hunt for it, the view and the saved atlas.
 - paint/ draws on canvases, and views/ has the markup and the handlers.
 
