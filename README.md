@@ -120,7 +120,9 @@ These are proved too:
 fit is and where a corner should fall. That this arithmetic is the least-squares fit is only tested,
 against a plain version that shares none of it. So are the facts that a search comes to an end, that
 tied changes are settled as it says below, and that the page gives the search the atlas's stars and
-circles and shows its find. No proof reaches a canvas.
+circles and shows its find. The claims on corrections share the code that measures the drawing's side,
+takes over the page's corners and scales them to the figure, which is only tested too. No proof
+reaches a canvas.
 
 **Checked as it runs:** a figure has 2 to 14 corners, a name has 1 to 40 characters, an idea fits in
 the pen, and a winner is asked for only once the search is over.
