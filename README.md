@@ -23,6 +23,7 @@ It's written in Stet, whose pages are experimental. It has only been tried in Ch
    flag or a family, counts as several.
 5. Open the **Star chart** to print it or save it as a picture. From a constellation's plate you
    can see it in the sky, rename it, or let it go, which frees its stars.
+6. There you can also **Save a copy** of the chart, and **Add from a copy** in any browser (see below).
 
 To look around, pick the hand and drag, or use the wheel, a pinch or the arrow keys. Named
 constellations are kept in the browser. A drawing that hasn't been named is lost on a reload.
@@ -78,6 +79,47 @@ The ties and the edges are settled like this:
   taken away, if it bends or ends there.
 - The page's own pick can break the third limit, when a far-off dot gets no corner. Then the only
   change that's allowed is one that meets it.
+
+## Copies of the chart
+
+**Save a copy** downloads star-chart.json, which holds every constellation on the chart, in the form
+that the browser keeps them in. It's disabled while the chart is empty.
+
+**Add from a copy** asks for such a file, and puts its constellations after the chart's own, in the
+file's order. Each keeps its name, drawing, corners, lines and stars, and from then on is like any
+other. Two may have the same name. A drawing that's under way is kept, and closing the chooser does
+nothing. Both buttons work by keyboard, fit a phone either way up, and aren't printed.
+
+- A copy that's added to an empty chart gives the chart that it was saved from.
+- Adding never changes or removes a constellation that was already on the chart, and a refused file
+  changes nothing.
+- Nothing in a copy is left out unless the page says so.
+
+A notice says how many were added, and how many were left out for each of these reasons. If any was
+left out, it stays until it's dismissed.
+
+| A constellation is left out if | Which means |
+|-|-|
+| It couldn't be read | It's damaged, or it has more than the page could have drawn: over 3,000 points, or more lines than pairs of corners. |
+| It's on the chart already | One there has the same name, drawing, corners, lines and stars. So adding a copy twice adds nothing. |
+| Another has some of its stars | That one was on the chart, or was added from earlier in the file. It may be the same figure under another name. |
+
+**No star belongs to two constellations, even after adding.** Two browsers know nothing of each
+other, so they may well use the same star, and the same idea on an empty chart always does. The
+newcomer isn't moved to other stars. To have it instead, let the other go and add the copy again.
+
+A whole file is refused, with the reason, if it's over 10 MB, can't be opened, is empty, isn't a
+chart, is a chart that's cut short or broken, or has no constellations.
+
+The edges are settled like this:
+
+- 10 MB is 10,485,760 bytes, and exactly that is allowed. A file's name and type don't matter.
+- A browser keeps about 5 MB. If it can't keep all that would be added, the file is refused, since
+  they'd be gone after a reload.
+- An editor's byte-order mark is skipped. A byte in a name that isn't UTF-8 arrives as �.
+- An added figure may lie across one of the chart's own, since only a search keeps clear.
+- A find that hasn't been named doesn't hold its stars. If a copy takes one, naming it looks again.
+- A copy of a damaged chart has what the chart shows, and not the damaged text.
 
 ## The rules that it keeps
 
