@@ -176,7 +176,8 @@ the search is given the figure that the Corners tool shows.
 
 - test/stars.mjs reads every pixel of five views of the night, an empty and a filled chart, and 14
   plates. It hides lines and words to do that, and doesn't look while the view is swinging. It would
-  miss a false star that's within a real one's glow, or on paper within its circle.
+  miss a false star that's within a real one's glow. It reads the paper with the lone stars' circles
+  and again without, and plants a false star inside one to see that it's caught.
 - test/paper.mjs prints to PDF on A4, Letter and A5, both ways up. The chart is whole and alone on
   the first sheet, and the plates follow in rows of three, each on one sheet with its words.
 - test/pen.mjs runs the pen dry on the page, undoes that, and corrects, finds and names the

@@ -7,9 +7,10 @@ import { withPage } from "./support/page.mjs";
 
 // Runs in the page. It leaves out lines and words, since a scrap of hatching or the dot of an i
 // can't be told from a star. A stroke that's only dots, or text that's only symbols, still shows.
+// So does one that's only small hollow circles, unless `window.hidesCircles` is set.
 function hideLinesAndWords() {
   const pen = CanvasRenderingContext2D.prototype;
-  let start, longest = 0;
+  let start, longest = 0, smallestCircle = Infinity;
   function intercept(name, shouldDraw) {
     const real = pen[name];
     pen[name] = function (...args) {
@@ -17,13 +18,17 @@ function hideLinesAndWords() {
     };
   }
 
-  const note = length => { longest = Math.max(longest, length); };
-  intercept("beginPath", () => { longest = 0; });
+  function note(length, { isCircle } = {}) {
+    longest = Math.max(longest, length);
+    smallestCircle = Math.min(smallestCircle, isCircle ? length : 0);
+  }
+
+  intercept("beginPath", () => { [longest, smallestCircle] = [0, Infinity]; });
   intercept("moveTo", (x, y) => { start = { x, y }; });
   intercept("lineTo", (x, y) => note(Math.hypot(x - start.x, y - start.y)));
-  intercept("arc", (x, y, radius) => note(2 * radius));
+  intercept("arc", (x, y, radius) => note(2 * radius, { isCircle: true }));
   intercept("rect", (x, y, width) => note(width));
-  intercept("stroke", () => longest < 12);
+  intercept("stroke", () => longest < 12 && !(window.hidesCircles && smallestCircle > 6));
   for (const name of ["fillText", "strokeText"]) intercept(name, text => !/[\p{L}\d]/u.test(text));
 }
 
@@ -112,10 +117,9 @@ function expectNight(page, title, camera, named) {
   return expectStars(page, title, night, { ...camera, scale, middle: { x: 640, y: 325 } });
 }
 
-// Bright stars have points, and a constellation's are bolder. The circle round one that has no line
+// Bright stars have points, and a constellation's are bolder. Those in `circled` have a circle that
 // may be too small to be hidden with the lines.
-function onPaper(selector, scale, saved) {
-  const [named, circled] = [starsOf(saved), loneStarsOf(saved)];
+function onPaper(selector, scale, named, circled) {
   const extent = star => 0.5 + Math.max(
     (star.brightness >= 14 ? 2.2 : 0.85) * disc(star, scale),
     named.has(star.number) ? disc(star, scale) + 1.8 : 0,
@@ -132,6 +136,52 @@ const wholeSky = { center: { x: 0, y: 0 }, span: 2050, turn: home.turn };
 
 // The key in the chart's corner shows one star of each magnitude.
 const key = [80, 42, 20, 9, 4, 1].map((brightness, i) => ({ x: 31 + 20 * i, y: 753, brightness }));
+
+const chartView = { center: { x: 0, y: 0 }, middle: { x: 400, y: 400 }, scale: 0.35, turn: 0 };
+
+function plateView(i) {
+  const camera = closeUp(places[i]);
+  return { ...camera, scale: 1.1 * 260 / camera.span, middle: { x: 130, y: 130 } };
+}
+
+const plateCanvas = i => `li:nth-child(${i + 1}) canvas`;
+
+async function expectPaper(page, saved, circledIn) {
+  for (const shown of [firstConstellations(0), saved]) {
+    await page.visit("/?view=chart", shown);
+    const chart = onPaper("#chart", chartView.scale, starsOf(shown), circledIn(shown));
+    await expectStars(page, "the chart", chart, chartView, key);
+  }
+
+  for (const [i, own] of saved.constellations.entries()) {
+    const [view, shown] = [plateView(i), { constellations: [own] }];
+    await expectStars(page, own.name, onPaper(plateCanvas(i), view.scale, starsOf(shown), circledIn(shown)), view);
+  }
+}
+
+// Runs in the page. It's as small and as pale as the chart's faintest star.
+function paintFalseStar(selector, { x, y }) {
+  const pen = document.querySelector(selector).getContext("2d");
+  pen.beginPath();
+  pen.arc(x, y, 0.48, 0, 2 * Math.PI);
+  pen.fillStyle = "rgb(24 30 52 / 0.7)";
+  pen.fill();
+}
+
+// This checks the check, with a false star that's between a lone star and its circle.
+async function expectFalseStarsCaught(page, saved) {
+  const i = saved.constellations.findIndex(own => loneStarsOf({ constellations: [own] }).size > 0);
+  const shown = { constellations: [saved.constellations[i]] };
+  const [lone] = loneStarsOf(shown);
+  await page.visit("/?view=chart", shown);
+  for (const [selector, view, extras] of [["#chart", chartView, key], [plateCanvas(0), plateView(i), []]]) {
+    const check = () => expectStars(page, selector, onPaper(selector, view.scale, starsOf(shown), new Set()), view, extras);
+    await check();
+    const { x, y } = place(stars[lone], view);
+    await page.run(paintFalseStar, selector, { x: x + disc(stars[lone], view.scale) + 2.7, y });
+    await assert.rejects(check, /where the sky has no star/, `${selector}: a false star went unseen`);
+  }
+}
 
 await withPage(async page => {
   await page.runOnLoad(hideLinesAndWords);
@@ -155,16 +205,10 @@ await withPage(async page => {
   await page.visit("/", saved);
   await expectNight(page, "among constellations", { ...last, span: 2 * last.span }, starsOf(saved));
 
-  for (const shown of [firstConstellations(0), saved]) {
-    await page.visit("/?view=chart", shown);
-    const view = { center: { x: 0, y: 0 }, middle: { x: 400, y: 400 }, scale: 0.35, turn: 0 };
-    await expectStars(page, "the chart", onPaper("#chart", 0.35, shown), view, key);
-  }
-
-  for (const [i, own] of saved.constellations.entries()) {
-    const camera = closeUp(places[i]);
-    const scale = 1.1 * 260 / camera.span;
-    const plate = onPaper(`li:nth-child(${i + 1}) canvas`, scale, { constellations: [own] });
-    await expectStars(page, own.name, plate, { ...camera, scale, middle: { x: 130, y: 130 } });
-  }
+  // The circles round lone stars mustn't cover a star or stray from their own, so the paper is read
+  // with them. It's read again without, to see what's inside them.
+  await expectPaper(page, saved, loneStarsOf);
+  await page.runOnLoad(() => { window.hidesCircles = true; });
+  await expectPaper(page, saved, () => new Set());
+  await expectFalseStarsCaught(page, saved);
 });
