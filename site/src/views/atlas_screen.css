@@ -13,12 +13,15 @@
 nav {
   grid-column: 1 / -1;
   display: flex;
+  flex-wrap: wrap;
   align-items: center;
   gap: 8px;
-  height: 64px;
+  min-height: 64px;
+  padding-block: 8px;
 }
 
-.end { margin-inline-start: auto }
+.back { margin-inline-end: auto }
+.copies { display: flex; gap: inherit }
 
 #chart {
   display: block;
@@ -48,9 +51,14 @@ ul {
   ul { grid-template-columns: repeat(auto-fill, minmax(160px, 1fr)); gap: 10px }
 }
 
-@media screen and (width < 480px) {
+@media screen and (width < 800px) {
   nav { gap: 4px }
-  nav > * { padding-inline: 8px; font-size: 0.9rem }
+  nav > :not(.copies), .copies > * { padding-inline: 8px; font-size: 0.9rem }
+}
+
+@media screen and (width < 660px) {
+  .copies { order: 1; width: 100% }
+  .copies > * { flex: 1 }
 }
 
 /* The chart has the first sheet to itself, and the plates follow in rows of three. */

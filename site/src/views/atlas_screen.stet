@@ -2,6 +2,7 @@
 import browser
 import icons { Icon }
 import ../paint/chart
+import ../state/copying
 import ../state/library
 import ./plate { Plate }
 
@@ -17,11 +18,14 @@ pub view AtlasScreen() {
   <main class="atlas light">
     <title>"Star chart · Find It in the Stars"</title>
     <nav>
-      <a class="button ghost" href="?view=sky"><Icon name={icons.tent}/>"Back to the tent"</a>
+      <a class="button ghost back" href="?view=sky"><Icon name={icons.tent}/>"Back to the tent"</a>
       <h1 class="sr-only">"Star chart"</h1>
-      <button class="end" on.click={save_picture()}>
-        <Icon name={icons.download}/>"Save picture"
-      </button>
+      <div class="copies">
+        <button disabled={library.count == 0} on.click={copying.save()}>
+          <Icon name={icons.file_down}/>"Save a copy"
+        </button>
+      </div>
+      <button on.click={save_picture()}><Icon name={icons.download}/>"Save picture"</button>
       <button class="primary" on.click={Window.print()}><Icon name={icons.printer}/>"Print"</button>
     </nav>
     <Chart/>
