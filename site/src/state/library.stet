@@ -37,7 +37,7 @@ task warn_of_damage {
   run while @damaged_text is not none
   restart on @damaged_text
 
-  toasts.show(damage_notice(@rescued?.left_out), kind: :warning, duration: 0s)
+  toasts.show(damage_notice(@rescued?.left_out.size), kind: :warning, duration: 0s)
 }
 
 fn damage_notice(left_out: Int?) -> Text {
