@@ -5,7 +5,7 @@ import ./geometry { Point }
 import ./limits
 
 // This is minutes of scribbling, and keeps a saved figure to some tens of kilobytes.
-const max_points = 3000
+pub const max_points = 3000
 
 // This is in thousandths of the pane.
 const least_step = 4.0

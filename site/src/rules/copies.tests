@@ -1,0 +1,60 @@
+import json
+import ./atlas { Atlas, Name }
+import ./helpers { figure_of, path }
+import ./matches { Match }
+import ./sky { StarId }
+
+fn triangle(name: Name, stars: [StarId]) -> Constellation {
+  figure = figure_of([path([(0, 0), (10, 0), (3, 7), (0, 0)])])
+  Constellation(name, figure, Match(figure.corners, stars))
+}
+
+fn kite_and_sail() -> List<Constellation?> {
+  [triangle("Kite 🌟", [11, 12, 13]), triangle("Sail", [14, 15, 16])]
+}
+
+fn sound_copy() -> Text { json.encode(rescue.onto(Atlas(), kite_and_sail()).atlas) }
+
+test "a copy reads back, even once an editor has laid it out or marked it" {
+  text = sound_copy()
+  expect read(each(text, "\u{feff}{text}\r\n", text.replace(",", " ,\n\t"))) == kite_and_sail()
+}
+
+test "a file of 10 MB is allowed, and one byte more isn't" {
+  check_size(10_485_760)
+  expect check_size(10_485_761) fails Refusal.too_big
+}
+
+expect read("") fails Refusal.blank
+expect read("\u{feff} \n") fails Refusal.blank
+expect read([0x89, 'P', 'N', 'G']) fails Refusal.not_a_chart
+expect read(`{"name":"Kite"}`) fails Refusal.not_a_chart
+expect read(`I like "constellations"`) fails Refusal.not_a_chart
+expect read(`{"constellations":7}`) fails Refusal.broken
+expect read(`{"constellations":null}`) fails Refusal.broken
+expect read(`{"constellations":[]}`) fails Refusal.no_constellations
+
+test "a copy is refused wherever it's cut short" {
+  whole = sound_copy().into_bytes()
+  for end in `{"constellations"`.size..whole.size { expect read(whole[..end]) fails Refusal.broken }
+}
+
+test "a second list doesn't hide the first" {
+  expect read(sound_copy().trim_suffix("}") + `,"constellations":[7]}`) fails Refusal.broken
+}
+
+test "a byte in a name that isn't UTF-8 costs only that letter" {
+  entries = read(sound_copy().bytes.replace("Sail", ['S', 0xe4, 'i', 'l']))
+  expect entries == [kite_and_sail()[0], triangle("S\u{fffd}il", [14, 15, 16])]
+}
+
+test "a figure is damaged if it has more points or lines than could be drawn" {
+  // The triangle has four points, and all three of its lines.
+  (points, lines, is_sound) = each((2996, "", true), (2997, "", false), (1, "[0,1],", false))
+  stroke = json.encode(List.filled(points, path([(1, 2)])[0]))
+  swollen = json.encode(triangle("Hat", [1, 2, 3]))
+    .replace(`"strokes":[`, `"strokes":[` + stroke + ",")
+    .replace(`"lines":[`, `"lines":[` + lines)
+  entries = read(sound_copy().replace(`"constellations":[`, `"constellations":[` + swollen + ","))
+  expect (entries[0] is not none) == is_sound and entries[1..] == kite_and_sail()
+}
