@@ -14,8 +14,8 @@ import ./rules/sky
 pub const night = css("#sky")
 
 // Painting is most of what a test costs, so the tab gets few frames.
-pub fn open_page(address: Str = "/") -> BrowserTab {
-  tab = open_tab(address)
+pub fn open_page(address: Str = "/", browser: Str = "tab") -> BrowserTab {
+  tab = open_tab(address, browser: browser)
   tab.set_frame_rate(5)
   next_frame()
   tab
@@ -35,6 +35,10 @@ pub fn draw(tab: BrowserTab, spots: [(Int, Int)]) {
 pub const kite = helpers.kite
 
 pub fn advice(tab: BrowserTab) -> Text { tab.texts(css(".dock [role=status]")).join(" ") }
+
+pub fn notices(tab: BrowserTab) -> List<Text> {
+  tab.texts(css(".toast")).map(it => Text(it.trim_suffix(" ×")))
+}
 
 pub fn is_lit(tab: BrowserTab, at: Point) -> Bool {
   color = tab.color_at(night, at.x, at.y)
@@ -152,4 +156,10 @@ pub fn open_with(saved: Atlas, address: Str) -> BrowserTab {
   tab.set_frame_rate(5)
   next_frame()
   tab
+}
+
+pub fn choose_copy(tab: BrowserTab, contents: [u8]) {
+  tab.add_file("star-chart.json", "application/json", contents)
+  tab.type(css("input[type=file]"), "star-chart.json")
+  next_frame()
 }

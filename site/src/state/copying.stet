@@ -1,8 +1,61 @@
-// Saves a copy of the chart as a file.
+// Saves a copy of the chart as a file, and adds the constellations from one.
 import browser
 import json
+import widgets/toasts
+import ../rules/copies { Refusal }
+import ../rules/rescue { Omission }
 import ./library
 
 pub fn save() {
   Files.download(File([json.encode(library.current)], "star-chart.json", type: "application/json"))
+}
+
+pub action add_from(file: File) {
+  queue if running
+
+  await add_or_refuse(file) catch refusal {
+    toasts.show("{reason_for(refusal)} Nothing was added.", kind: :error, duration: 10s)
+  }
+}
+
+fn add_or_refuse(file: File) {
+  copies.check_size(Files.size(file))
+  entries = copies.read(await Files.read_bytes(file) else fail Refusal.unopened)
+  left_out = library.add_all(entries)
+  notice = report(entries.size - left_out.size, left_out)
+
+  // A child who missed a loss might throw the copy away, so that stays until it's dismissed.
+  if left_out.is_empty() {
+    toasts.show(notice, kind: :success)
+  } else {
+    toasts.show(notice, kind: :warning, duration: 0s)
+  }
+}
+
+table reason_for(refusal: Refusal) -> Str {
+  :too_big           => "That file is over 10 MB, which is too big for a star chart."
+  :unopened          => "That file couldn't be opened."
+  :blank             => "That file is empty."
+  :not_a_chart       => "That file isn't a copy of a star chart. Look for star-chart.json."
+  :broken            => "That copy is cut short or broken, so it can't be read."
+  :no_constellations => "That copy has no constellations in it."
+}
+
+fn report(added: Int, left_out: [Omission]) -> Text {
+  var notice = "{added.with_noun("constellation was", "constellations were")} added."
+  for omission in Omission.all {
+    count = left_out.count(it => it == omission)
+    if count > 0 { notice.add(" {count} {what_became_of(omission, count)}") }
+  }
+
+  notice
+}
+
+table what_became_of(omission: Omission, count: Int) -> Str {
+  :damaged       | 1 => "couldn't be read, so it was left out."
+  :damaged       | _ => "couldn't be read, so they were left out."
+  :already_there | 1 => "was left out, because it's on your chart already."
+  :already_there | _ => "were left out, because they're on your chart already."
+  :stars_taken   | 1 => "was left out, because another constellation has some of its stars."
+  :stars_taken   | _ => "were left out, because other constellations have some of their stars."
 }

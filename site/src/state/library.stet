@@ -3,7 +3,7 @@ import storage
 import widgets/toasts
 import ../rules/artwork { Artwork }
 import ../rules/atlas { Atlas, Constellation, Name }
-import ../rules/rescue { Rescue }
+import ../rules/rescue { Omission, Rescue }
 
 const saved_key = "atlas"
 
@@ -68,6 +68,15 @@ fn change<R: Owned>(make_change: pure fn(edit Atlas) -> R) -> R {
 
 // Returns false if one of its stars has been taken since it was found.
 pub fn add(constellation: Constellation) -> Bool { change(it => it.add(constellation)) }
+
+// Adds those that it can, and gives the reason for each of the rest. A damaged one is none.
+pub fn add_all(newcomers: [Constellation?]) -> List<Omission> {
+  change(it => {
+    Rescue { atlas: joined, left_out } = rescue.onto(it, newcomers)
+    it = joined
+    left_out
+  })
+}
 
 pub fn rename(constellation: Constellation, name: Name) {
   change(it => it.rename(constellation.stars, name))

@@ -5,7 +5,7 @@ import ../rules/helpers { figure_of, path }
 import ../rules/matches { Match }
 import ../rules/sky { StarId }
 import ../steps {
-  atlas_of, find_it, name_it, next_frame, open_page, open_with, saved_atlas, saved_names,
+  atlas_of, find_it, name_it, next_frame, notices, open_page, open_with, saved_atlas, saved_names,
 }
 
 with test_tabs
@@ -19,10 +19,6 @@ fn open_with_text(saved: Str, address: Str) -> BrowserTab {
   tab.set_frame_rate(5)
   next_frame()
   tab
-}
-
-fn notices(tab: BrowserTab) -> List<Text> {
-  tab.texts(css(".toast")).map(it => Text(it.trim_suffix(" ×")))
 }
 
 const one_left_out = "1 saved constellation couldn't be read, so the chart is without it."

@@ -1,6 +1,7 @@
 // The star chart, with a plate for each constellation.
 import browser
 import icons { Icon }
+import uploads { FileButton }
 import ../paint/chart
 import ../state/copying
 import ../state/library
@@ -24,6 +25,13 @@ pub view AtlasScreen() {
         <button disabled={library.count == 0} on.click={copying.save()}>
           <Icon name={icons.file_down}/>"Save a copy"
         </button>
+        <FileButton
+          accept=".json,application/json"
+          multiple={false}
+          on.files={for file in value { copying.add_from(file) }}
+        >
+          <Icon name={icons.file_plus}/>"Add from a copy"
+        </FileButton>
       </div>
       <button on.click={save_picture()}><Icon name={icons.download}/>"Save picture"</button>
       <button class="primary" on.click={Window.print()}><Icon name={icons.printer}/>"Print"</button>
