@@ -1,6 +1,6 @@
 // What the page tests do, and how they read the canvas.
 import json
-import test_tabs { BrowserTab, TestColor, becomes_true, css, open_blank_tab, open_tab, wait }
+import test_tabs { BrowserTab, TestColor, TestFile, becomes_true, css, open_blank_tab, open_tab, wait }
 import ./rules/atlas { Atlas, Constellation, Name }
 import ./rules/figure { Figure }
 import ./rules/fit { Fit }
@@ -12,6 +12,7 @@ import ./rules/search { Search }
 import ./rules/sky
 
 pub const night = css("#sky")
+const first_plate = css("li canvas")
 
 // Painting is most of what a test costs, so the tab gets few frames.
 pub fn open_page(address: Str = "/", browser: Str = "tab") -> BrowserTab {
@@ -113,8 +114,8 @@ pub fn on_night(shown: Constellation, magnification: F64) -> Sight {
   Sight { canvas: css("#sky"), to_canvas: upright(shown, middle, 0.74 * 0.65 * magnification) }
 }
 
-pub fn on_paper(tab: BrowserTab, shown: Constellation) -> List<Sight> {
-  (chart, plate) = (css("#chart"), css("li canvas"))
+pub fn on_paper(tab: BrowserTab, shown: Constellation, plate: Str = first_plate) -> List<Sight> {
+  chart = css("#chart")
   (wide, small) = (tab.bounding_box(chart).width, tab.bounding_box(plate).width)
   to_chart = Pose {
     axis: Point { x: wide * 7.0 / 16000.0 },
@@ -162,4 +163,17 @@ pub fn choose_copy(tab: BrowserTab, contents: [u8]) {
   tab.add_file("star-chart.json", "application/json", contents)
   tab.type(css("input[type=file]"), "star-chart.json")
   next_frame()
+}
+
+pub fn save_picture(tab: BrowserTab) -> TestFile {
+  tab.click("Save picture")
+
+  // The browser encodes it between real frames. A wait has none of those, but a screenshot has.
+  for _ in 0..100 {
+    if not tab.downloads().is_empty() { break }
+    tab.screenshot("saving")
+  }
+
+  [picture] = tab.downloads() else panic("one file was saved")
+  picture
 }

@@ -1,9 +1,11 @@
-import test_tabs { BrowserTab, css, wait }
+import test_tabs { BrowserTab, becomes_true, css, wait }
 import ../rules/atlas { Constellation }
 import ../rules/geometry { Point }
+import ../rules/helpers { box }
+import ../rules/sky
 import ../steps {
-  advice, atlas_of, choose_copy, draw, find_it, kite, name_it, next_frame, notices, open_page,
-  open_with, saved_atlas, saved_names,
+  Sight, advice, atlas_of, choose_copy, draw, find_it, kite, name_it, next_frame, notices,
+  open_page, open_with, saved_atlas, saved_names,
 }
 
 with test_tabs
@@ -114,4 +116,135 @@ test "a damaged constellation doesn't stop the others, and the notice doesn't fa
   wait(1m)
   expect plates(tab) == ["The Cat"] and saved_names(tab) == ["The Cat"]
   expect notices(tab) == ["1 constellation was added. 1 couldn't be read, so it was left out."]
+}
+
+test "a box keeps the lines that were chosen for it, on the night, the chart and its plate" {
+  set_time_limit(180s)
+  tablet = open_page(browser: "tablet")
+  draw(tablet, box)
+  tablet.click("Corners")
+  draw(tablet, [(440, 140), (840, 500)])
+  draw(tablet, [(440, 500), (840, 500)])
+  find_it(tablet)
+  name_it(tablet, "Box 🌟")
+  tablet.click("Star chart 1")
+  (carried, sent) = (save_copy(tablet), saved_atlas(tablet).constellations[0])
+  tablet.close()
+
+  tab = open_with(atlas_of(["The Teapot", "The Cat"]), chart_address)
+  choose_copy(tab, carried)
+  added = saved_atlas(tab).constellations[2]
+  expect plates(tab) == ["The Teapot", "The Cat", "Box 🌟"] and added == sent
+  expect added.stars == [2580, 41, 1928, 1105]
+
+  // These go clockwise from the top left.
+  clockwise = added.figure.corners.sorted_by(corner => corner.angle())
+  stars = clockwise.map(corner => added.stars[added.figure.corners.find(corner) else panic("own")])
+  sides = [(0, 1), (0, 3), (1, 2), (0, 2), (2, 3), (1, 3)]
+  marks = sides.map(((from, to)) => sky.position(stars[from]).toward(sky.position(stars[to]), 0.35))
+  are_drawn = [true, true, true, true, false, false]
+  for Sight { canvas, to_canvas } in steps.on_paper(
+    tab,
+    added,
+    plate: css("li:last-child canvas"),
+  ) {
+    expect marks.map(at => steps.has_navy_near(tab, canvas, to_canvas.place(at))) == are_drawn
+  }
+
+  tab.click("See Box 🌟 in the sky")
+  wait(3s)
+  to_night = steps.on_night(added, 1.0).to_canvas
+  expect marks.map(at => steps.has_line_near(tab, to_night.place(at))) == are_drawn
+  tab.click("Star chart 3")
+  tab.click("Rename Box 🌟")
+  tab.type("New name", "Crate")
+  tab.press("enter")
+  expect saved_names(tab) == ["The Teapot", "The Cat", "Crate"]
+}
+
+test "a file that isn't a chart is refused with its reason, and changes nothing" {
+  set_time_limit(120s)
+  whole = first_copy()
+  tab = open_with(atlas_of(["The Teapot", "The Cat"]), chart_address)
+  files: List<(List<u8>, Text)> = [
+    ([], "That file is empty."),
+    (
+      steps.save_picture(tab).body,
+      "That file isn't a copy of a star chart. Look for star-chart.json.",
+    ),
+    (whole.bytes[..whole.size / 2], "That copy is cut short or broken, so it can't be read."),
+    (
+      concat([whole, " ".repeat(11_000_000)]),
+      "That file is over 10 MB, which is too big for a star chart.",
+    ),
+    (`{"constellations":[]}`.bytes, "That copy has no constellations in it."),
+  ]
+
+  for (contents, reason) in files {
+    choose_copy(tab, contents)
+    expect notices(tab) == ["{reason} Nothing was added."]
+    expect tab.stored(:local, "atlas") == whole and plates(tab) == ["The Teapot", "The Cat"]
+    wait(11s)
+  }
+}
+
+test "a newcomer never takes a star, and can be added once the other has been let go" {
+  set_time_limit(120s)
+  tab = open_with(atlas_of(["Pot", "Puss"]), chart_address)
+  carried = atlas_of(["Kettle", "Puss", "Ship"])
+  choose_copy(tab, json.encode(carried).trim_suffix("]}") + ",7,null]}")
+  expect saved_atlas(tab) == atlas_of(["Pot", "Puss", "Ship"])
+  expect notices(tab) == [
+    "1 constellation was added. 2 couldn't be read, so they were left out."
+      + " 1 was left out, because it's on your chart already."
+      + " 1 was left out, because another constellation has some of its stars.",
+  ]
+
+  tab.click("Dismiss")
+  tab.click("Let Pot go")
+  wait(11s)
+  choose_copy(tab, json.encode(carried))
+  expect saved_names(tab) == ["Puss", "Ship", "Kettle"]
+  expect notices(tab)
+    == ["1 constellation was added. 2 were left out, because they're on your chart already."]
+}
+
+test "a damaged chart is replaced only by a copy that adds something, and is then put aside" {
+  set_time_limit(120s)
+  tab = open_page(address: chart_address)
+  damaged = json.encode(atlas_of(["Pot", "Puss", "Ship"])).replace("Ship", "")
+  tab.store(:local, "atlas", damaged)
+  choose_copy(tab, first_copy())
+  expect notices(tab).has(
+    "0 constellations were added. 2 were left out, because other constellations have some of their stars."
+  )
+  expect tab.stored(:local, "atlas") == damaged
+  choose_copy(tab, json.encode(atlas_of(["Pot", "Puss", "Ship"])))
+  expect saved_names(tab) == ["Pot", "Puss", "Ship"]
+  expect tab.stored(:local, "atlas.unread") == damaged
+}
+
+test "adding keeps what another tab has just saved, and shows there too" {
+  set_time_limit(120s)
+  (tab, other) = (open_page(address: chart_address), open_page(address: chart_address))
+  tab.store(:local, "atlas", json.encode(atlas_of(["Pot"])), is_heard: false)
+  choose_copy(tab, first_copy())
+  expect saved_names(tab) == ["Pot", "The Cat"] and plates(other) == ["Pot", "The Cat"]
+  choose_copy(other, json.encode(atlas_of(["Pot", "Puss", "Ship"])))
+  expect plates(tab) == ["Pot", "The Cat", "Ship"]
+}
+
+test "a find whose stars a copy has taken is looked for again when it's named" {
+  set_time_limit(120s)
+  tab = open_page()
+  tab.click("Teapot")
+  find_it(tab)
+  tab.click("Star chart")
+  choose_copy(tab, first_copy())
+  tab.click("Back to the tent")
+  name_it(tab, "Mine")
+  expect becomes_true(30s, () => advice(tab).starts_with("Found!"))
+  wait(4s)
+  tab.click("Name it")
+  expect saved_names(tab) == ["The Teapot", "The Cat", "Mine"]
 }

@@ -71,6 +71,11 @@ pub fn add(constellation: Constellation) -> Bool { change(it => it.add(constella
 
 // Adds those that it can, and gives the reason for each of the rest. A damaged one is none.
 pub fn add_all(newcomers: [Constellation?]) -> List<Omission> {
+  // With nothing to add, even a damaged chart stays as it's saved.
+  check_for_damage()
+  trial = rescue.onto(@current, newcomers)
+  if trial.left_out.size == newcomers.size { return trial.left_out }
+
   change(it => {
     Rescue { atlas: joined, left_out } = rescue.onto(it, newcomers)
     it = joined

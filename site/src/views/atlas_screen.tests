@@ -68,16 +68,7 @@ test "on paper there's the chart and the plates, but no buttons" {
 }
 
 test "the chart can be saved as a picture" {
-  tab = open_page(address: chart_address)
-  tab.click("Save picture")
-
-  // The browser encodes it between real frames. A wait has none of those, but a screenshot has.
-  for _ in 0..100 {
-    if not tab.downloads().is_empty() { break }
-    tab.screenshot("saving")
-  }
-
-  [picture] = tab.downloads() else panic("one file was saved")
+  picture = steps.save_picture(open_page(address: chart_address))
   expect picture.name == "star-chart.png" and picture.body[1..4] == "PNG".bytes
   expect picture.body.be32(16) == 2400
 }
