@@ -11,3 +11,8 @@
 
 /* The controls are along the bottom, so notices go at the top. */
 .toasts { --toasts-inset: 5rem 1rem auto auto }
+
+/* Here the chart's buttons take two rows, and a notice mustn't cover them. */
+@media (width < 660px) {
+  :root:has(#chart) .toasts { --toasts-inset: 7rem 1rem auto auto }
+}

@@ -53,12 +53,16 @@ ul {
 
 @media screen and (width < 800px) {
   nav { gap: 4px }
-  nav > :not(.copies), .copies > * { padding-inline: 8px; font-size: 0.9rem }
+  nav a, nav :global(button) { padding-inline: 8px; font-size: 0.9rem }
 }
 
 @media screen and (width < 660px) {
   .copies { order: 1; width: 100% }
-  .copies > * { flex: 1 }
+  .copies :global(button) { flex: 1 }
+}
+
+@media screen and (width < 370px) {
+  nav :global(svg) { display: none }
 }
 
 /* The chart has the first sheet to itself, and the plates follow in rows of three. */

@@ -1,5 +1,5 @@
 import json
-import test_tabs { BrowserTab, css, wait }
+import test_tabs { BoundingBox, BrowserTab, css, open_blank_tab, wait }
 import ../rules/atlas { Constellation }
 import ../rules/fit { Fit }
 import ../rules/geometry { Point }
@@ -11,6 +11,10 @@ import ../steps {
 with test_tabs
 
 const chart_address = "/?view=chart"
+
+const bar: List<Text> = [
+  "Back to the tent", "Save a copy", "Add from a copy", "Save picture", "Print",
+]
 
 // `at` is a share of the way across and down the canvas.
 fn is_inked(tab: BrowserTab, canvas: Str, at: Point) -> Bool {
@@ -61,10 +65,40 @@ test "each constellation is on the chart where its stars are, and upright on its
 
 test "on paper there's the chart and the plates, but no buttons" {
   tab = open_with(atlas_of(["Pot"]), chart_address)
-  expect tab.is_visible("Print")
+  expect bar.all(label => tab.is_visible(label))
   tab.set_printing(true)
   expect tab.is_visible(css("#chart")) and tab.is_visible("Pot")
-  expect not tab.is_visible("Print") and not tab.is_visible(css("button"))
+  expect not bar.any(label => tab.is_visible(label)) and not tab.is_visible(css("button"))
+}
+
+fn are_apart(a: BoundingBox, b: BoundingBox) -> Bool {
+  a.x + a.width <= b.x or b.x + b.width <= a.x or a.y + a.height <= b.y or b.y + b.height <= a.y
+}
+
+test "every button fits a phone, either way up, and no notice covers the top ones" {
+  set_time_limit(120s)
+  tab = open_blank_tab()
+  if each(false, true) { tab.add_touch_screen() }
+  tab.visit(chart_address)
+  steps.choose_copy(tab, json.encode(atlas_of(["Pot", "Puss"])).trim_suffix("]}") + ",7]}")
+  labels = bar + ["See Puss in the sky", "Rename Puss", "Let Puss go"]
+  for (short, long) in [(320, 568), (360, 640), (375, 667), (390, 844), (660, 800)] {
+    for (width, height) in [(short, long), (long, short)] {
+      tab.resize(width, height)
+      expect not tab.overflows_horizontally(css("html"))
+      boxes = labels.map(label => tab.bounding_box(label))
+      for i, box in boxes {
+        expect 0.0 <= box.x
+          and box.x + box.width <= F64(width)
+          and min(box.width, box.height) >= 30.0
+        expect not tab.overflows_horizontally(labels[i])
+        expect boxes[..i].all(other => are_apart(box, other))
+      }
+
+      notice = tab.bounding_box(css(".toast"))
+      expect boxes[..bar.size].all(box => 0.0 <= box.y and box.y + box.height <= notice.y)
+    }
+  }
 }
 
 test "the chart can be saved as a picture" {
