@@ -14,5 +14,5 @@
 
 /* Here the chart's buttons take two rows, and a notice mustn't cover them. */
 @media (width < 660px) {
-  :root:has(#chart) .toasts { --toasts-inset: 7rem 1rem auto auto }
+  .atlas ~ * .toasts { --toasts-inset: 7rem 1rem auto auto }
 }
