@@ -16,7 +16,7 @@ export async function withPage(use) {
     const { targetId } = await browser.send("Target.createTarget", { url: "about:blank" });
     const { sessionId } = await browser.send("Target.attachToTarget", { targetId, flatten: true });
     const send = (method, params) => browser.send(method, params, sessionId);
-    const page = new Page(send, `http://127.0.0.1:${server.address().port}`);
+    const page = new Page(send, browser.next, `http://127.0.0.1:${server.address().port}`);
     await send("Page.enable");
     await send("Emulation.setDeviceMetricsOverride", {
       width: 1280, height: 800, deviceScaleFactor: 2, mobile: false,
@@ -30,8 +30,9 @@ export async function withPage(use) {
 }
 
 class Page {
-  constructor(send, origin) {
+  constructor(send, next, origin) {
     this.send = send;
+    this.next = next;
     this.origin = origin;
   }
 
@@ -127,7 +128,7 @@ function launch() {
     stdio: ["ignore", "ignore", "ignore", "pipe", "pipe"], timeout: 240_000,
   });
 
-  const calls = [];
+  const calls = [], listeners = new Map();
   const closed = once(child, "close");
   const stopped = closed.then(() => ({ error: { message: "Chromium has stopped." } }));
   let unread = "";
@@ -135,7 +136,9 @@ function launch() {
     const messages = piece.split("\0");
     messages[0] = unread + messages[0];
     unread = messages.pop();
-    for (const message of messages.map(text => JSON.parse(text))) calls[message.id]?.(message);
+    for (const message of messages.map(text => JSON.parse(text))) {
+      (calls[message.id] ?? listeners.get(message.method))?.(message);
+    }
   });
 
   async function send(method, params = {}, sessionId) {
@@ -146,6 +149,13 @@ function launch() {
     return result;
   }
 
+  // Gives the details of the next event that has this name.
+  async function next(event) {
+    const { params, error } = await Promise.race([new Promise(resolve => listeners.set(event, resolve)), stopped]);
+    if (error) throw new Error(`${event}: ${error.message}`);
+    return params;
+  }
+
   // Chromium quits when its pipe is closed.
   async function close() {
     child.stdio[3].destroy();
@@ -153,5 +163,5 @@ function launch() {
     rmSync(profile, { recursive: true, force: true, maxRetries: 5 });
   }
 
-  return { send, close };
+  return { send, next, close };
 }

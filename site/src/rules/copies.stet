@@ -5,7 +5,7 @@ import ./rescue
 
 const max_bytes = 10 * 1024 * 1024
 
-pub type Refusal = too_big | unopened | blank | not_a_chart | broken | no_constellations
+pub type Refusal = too_big | unopened | blank | not_a_chart | broken | no_constellations | no_room
 
 // This comes first, so that a huge file is never loaded.
 pub fn check_size(bytes: Int) {

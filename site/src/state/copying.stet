@@ -21,7 +21,7 @@ pub action add_from(file: File) {
 fn add_or_refuse(file: File) {
   copies.check_size(Files.size(file))
   entries = copies.read(await Files.read_bytes(file) else fail Refusal.unopened)
-  left_out = library.add_all(entries)
+  left_out = library.add_all(entries) else fail Refusal.no_room
   notice = report(entries.size - left_out.size, left_out)
 
   // A child who missed a loss might throw the copy away, so that stays until it's dismissed.
@@ -39,13 +39,16 @@ table reason_for(refusal: Refusal) -> Str {
   :not_a_chart       => "That file isn't a copy of a star chart. Look for star-chart.json."
   :broken            => "That copy is cut short or broken, so it can't be read."
   :no_constellations => "That copy has no constellations in it."
+  :no_room           => "This browser can't keep that copy. It may be full."
 }
 
 fn report(added: Int, left_out: [Omission]) -> Text {
   var notice = "{added.with_noun("constellation was", "constellations were")} added."
   for omission in Omission.all {
     count = left_out.count(it => it == omission)
-    if count > 0 { notice.add(" {count} {what_became_of(omission, count)}") }
+    if count > 0 {
+      notice.add(" {count.with_commas()} {what_became_of(omission, count)}")
+    }
   }
 
   notice

@@ -248,3 +248,22 @@ test "a find whose stars a copy has taken is looked for again when it's named" {
   tab.click("Name it")
   expect saved_names(tab) == ["The Teapot", "The Cat", "Mine"]
 }
+
+test "a copy that the browser can't keep is refused, and a change that's unsaved isn't lost" {
+  set_time_limit(120s)
+  tab = open_with(atlas_of(["Pot"]), chart_address)
+  tab.set_storage_full(true)
+  name = each("Pot", "Kettle")
+  if name != "Pot" {
+    tab.click("Rename Pot")
+    tab.type("New name", name)
+    tab.press("enter")
+  }
+
+  choose_copy(tab, first_copy())
+  expect notices(tab) == ["This browser can't keep that copy. It may be full. Nothing was added."]
+  expect plates(tab) == [name] and saved_names(tab) == ["Pot"]
+  tab.set_storage_full(false)
+  choose_copy(tab, first_copy())
+  expect saved_names(tab) == [name, "The Cat"]
+}

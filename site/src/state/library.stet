@@ -69,18 +69,26 @@ fn change<R: Owned>(make_change: pure fn(edit Atlas) -> R) -> R {
 // Returns false if one of its stars has been taken since it was found.
 pub fn add(constellation: Constellation) -> Bool { change(it => it.add(constellation)) }
 
-// Adds those that it can, and gives the reason for each of the rest. A damaged one is none.
-pub fn add_all(newcomers: [Constellation?]) -> List<Omission> {
+// Adds those that it can, and gives the reason for each of the rest. A damaged one is none. If the
+// browser can't keep them, this adds nothing and gives none.
+pub fn add_all(newcomers: [Constellation?]) -> List<Omission>? {
   // With nothing to add, even a damaged chart stays as it's saved.
   check_for_damage()
   trial = rescue.onto(@current, newcomers)
   if trial.left_out.size == newcomers.size { return trial.left_out }
 
-  change(it => {
-    Rescue { atlas: joined, left_out } = rescue.onto(it, newcomers)
-    it = joined
-    left_out
+  (added, left_out) = change(it => {
+    own = it.constellations.size
+    joined = rescue.onto(it, newcomers)
+    it = joined.atlas
+    (it.constellations[own..].list(), joined.left_out)
   })
+
+  if not @saved.has_failed { return left_out }
+
+  // The slot holds on to what it couldn't save, which would make every later save fail too.
+  change(it => { for constellation in added { it.remove(constellation.stars) } })
+  none
 }
 
 pub fn rename(constellation: Constellation, name: Name) {
