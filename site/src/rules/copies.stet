@@ -1,6 +1,8 @@
 // Reads a file that's meant to be a copy of a chart.
 import ./atlas { Constellation }
 import ./drawing
+import ./figure { Figure }
+import ./fit { Fit }
 import ./rescue
 
 const max_bytes = 10 * 1024 * 1024
@@ -28,9 +30,11 @@ fn why_unlisted(text: Str) -> Refusal {
   if text.starts_with("\{") and text.contains(`"constellations"`) { :broken } else { :not_a_chart }
 }
 
-// A file has room for a figure that would take minutes to paint, each time that the page opens.
+// A file has room for a figure that would take minutes to paint, each time that the page opens. It
+// can also give one stars on which it shrinks to a point, and no view can be turned to that.
 fn could_be_drawn(constellation: Constellation) -> Bool {
-  figure = constellation.figure
-  pairs = figure.corners.size * (figure.corners.size - 1) / 2
-  figure.strokes.sum(stroke => stroke.size) <= drawing.max_points and figure.lines.size <= pairs
+  Figure { strokes, corners, lines } = constellation.figure
+  strokes.sum(stroke => stroke.size) <= drawing.max_points
+    and lines.size <= corners.size * (corners.size - 1) / 2
+    and Fit.of(corners, constellation.positions()).pose().scale() * figure.size >= 1.0
 }

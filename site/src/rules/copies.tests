@@ -1,5 +1,6 @@
 import json
 import ./atlas { Atlas, Name }
+import ./geometry { Point }
 import ./helpers { figure_of, path }
 import ./matches { Match }
 import ./sky { StarId }
@@ -57,4 +58,15 @@ test "a figure is damaged if it has more points or lines than could be drawn" {
     .replace(`"lines":[`, `"lines":[` + lines)
   entries = read(sound_copy().replace(`"constellations":[`, `"constellations":[` + swollen + ","))
   expect (entries[0] is not none) == is_sound and entries[1..] == kite_and_sail()
+}
+
+test "a figure is damaged if it shrinks to a point on its stars" {
+  sound = triangle("Hat", [0, 1, 2])
+  [a, b, c] = sound.positions() else panic("it has three stars")
+
+  // No turn of these corners is any nearer to the stars than another.
+  unlike = [b - c, c - a, a - b].map(side => Point { x: side.x, y: -side.y } / 2.0)
+  shrunk = json.encode(sound).replace(json.encode(sound.figure.corners), json.encode(unlike))
+  expect json.try_decode<Constellation>(shrunk) is not none
+  expect read(`{"constellations":[` + shrunk + "]}") == [none]
 }
