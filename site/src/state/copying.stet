@@ -24,9 +24,12 @@ fn add_or_refuse(file: File) {
   left_out = library.add_all(entries) else fail Refusal.no_room
   notice = report(entries.size - left_out.size, left_out)
 
+  // A large copy takes seconds to paint, which would use up the notice's time.
+  await next_draw()
+
   // A child who missed a loss might throw the copy away, so that stays until it's dismissed.
   if left_out.is_empty() {
-    toasts.show(notice, kind: :success)
+    toasts.show(notice, kind: :success, duration: 10s)
   } else {
     toasts.show(notice, kind: :warning, duration: 0s)
   }
