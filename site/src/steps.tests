@@ -1,6 +1,8 @@
 // What the page tests do, and how they read the canvas.
 import json
-import test_tabs { BrowserTab, TestColor, TestFile, becomes_true, css, open_blank_tab, open_tab, wait }
+import test_tabs {
+  BrowserTab, TestColor, TestFile, becomes_true, css, open_blank_tab, open_tab, wait,
+}
 import ./rules/atlas { Atlas, Constellation, Name }
 import ./rules/figure { Figure }
 import ./rules/fit { Fit }

@@ -50,6 +50,11 @@ spec fn stands_alone(at: Int, start: [Constellation], entries: [Constellation?])
   }
 }
 
+// After its first `count`, the list is exactly these entries.
+spec fn follow(list: [Constellation], count: Size, entries: [Constellation?]) -> Bool {
+  list.size == count + entries.size and every i, entry in entries { entry == list[count + i] }
+}
+
 // Puts the entries after the atlas's own constellations.
 pub fn onto(start: Atlas, entries: [Constellation?]) -> Rescue {
   spec own = start.constellations
@@ -61,6 +66,19 @@ pub fn onto(start: Atlas, entries: [Constellation?]) -> Rescue {
     if entry is some(sound) and stands_alone(i, own, entries) {
       result.atlas.constellations.has(sound)
     }
+  }
+
+  // The atlas's own stay as they were, and come first.
+  claim result.atlas.constellations.size >= own.size
+  claim identical(result.atlas.constellations[..own.size], own)
+
+  // Unless something is said to be left out, every entry arrives, in its order.
+  claim if result.left_out.is_empty() { follow(result.atlas.constellations, own.size, entries) }
+  claim result.left_out.count(it => it == :damaged) == entries.count(it => it is none)
+
+  // Nothing is left out without cause.
+  claim if every i in 0..entries.size { entries[i] is not none and stands_alone(i, own, entries) } {
+    result.left_out.is_empty()
   }
 
   var kept = start
@@ -76,6 +94,13 @@ pub fn onto(start: Atlas, entries: [Constellation?]) -> Rescue {
       if entries[i] is some(it) and stands_alone(i, own, entries) { kept.constellations.has(it) }
     }
 
+    invariant kept.constellations.size >= own.size
+    invariant identical(kept.constellations[..own.size], own)
+    invariant if left_out.is_empty() { follow(kept.constellations, own.size, entries[..done]) }
+    invariant left_out.count(it => it == :damaged) == entries[..done].count(it => it is none)
+    invariant left_out.is_empty()
+      or any i in 0..done { entries[i] is none or not stands_alone(i, own, entries) }
+
     if entry is some(sound) {
       if kept.add(sound) { continue }
       left_out.push(if kept.constellations.has(sound) { :already_there } else { :stars_taken })
@@ -85,4 +110,12 @@ pub fn onto(start: Atlas, entries: [Constellation?]) -> Rescue {
   }
 
   Rescue { atlas: kept, left_out }
+}
+
+// An atlas's constellations, put onto an empty one, give that atlas.
+pub proof fn gives_back(saved: Atlas, empty: Atlas, entries: [Constellation?]) {
+  require empty.constellations.is_empty(), entries.size == saved.constellations.size
+  require every i, entry in entries { identical(entry, some(saved.constellations[i])) }
+  claim onto(empty, entries).left_out.is_empty()
+  claim onto(empty, entries).atlas.constellations == saved.constellations
 }

@@ -87,7 +87,10 @@ pub fn add_all(newcomers: [Constellation?]) -> List<Omission>? {
   if not @saved.has_failed { return left_out }
 
   // The slot holds on to what it couldn't save, which would make every later save fail too.
-  change(it => { for constellation in added { it.remove(constellation.stars) } })
+  change(it => {
+    for constellation in added { it.remove(constellation.stars) }
+  })
+
   none
 }
 
