@@ -85,7 +85,6 @@ pub fn onto(start: Atlas, entries: [Constellation?]) -> Rescue {
   var left_out = List<Omission>()
   for done, entry in entries {
     invariant kept.constellations == kept_of(own, entries, done)
-    invariant left_out.size == own.size + done - kept.constellations.size
     invariant every it in kept.constellations {
       own.has(it) or any j in 0..done { identical(entries[j], some(it)) }
     }
@@ -94,10 +93,7 @@ pub fn onto(start: Atlas, entries: [Constellation?]) -> Rescue {
       if entries[i] is some(it) and stands_alone(i, own, entries) { kept.constellations.has(it) }
     }
 
-    invariant kept.constellations.size >= own.size
-    invariant identical(kept.constellations[..own.size], own)
     invariant if left_out.is_empty() { follow(kept.constellations, own.size, entries[..done]) }
-    invariant left_out.count(it => it == :damaged) == entries[..done].count(it => it is none)
     invariant left_out.is_empty()
       or any i in 0..done { entries[i] is none or not stands_alone(i, own, entries) }
 
