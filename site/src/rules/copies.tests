@@ -1,8 +1,10 @@
 import json
 import ./atlas { Atlas, Name }
 import ./geometry { Point }
-import ./helpers { figure_of, path }
+import ./helpers { figure_of, find_of, path }
 import ./matches { Match }
+import ./samples { Sample }
+import ./search { Search }
 import ./sky { StarId }
 
 fn triangle(name: Name, stars: [StarId]) -> Constellation {
@@ -69,4 +71,20 @@ test "a figure is damaged if it shrinks to a point on its stars" {
   shrunk = json.encode(sound).replace(json.encode(sound.figure.corners), json.encode(unlike))
   expect json.try_decode<Constellation>(shrunk) is not none
   expect read(`{"constellations":[` + shrunk + "]}") == [none]
+}
+
+test "what the page can find is never taken for damage, even if it used all the pen's points" {
+  set_time_limit(120s)
+  spiral = List.filled_by(drawing.max_points, i => {
+    angle = (4.0 * F64(i) + 400.0).sqrt()
+    geometry.polar(3.6 * angle, angle)
+  })
+
+  drawings = Sample.all.map(idea => idea.strokes()) + [[spiral], [path([(0, 0), (9, 0)])]]
+  figures = drawings.map(strokes => figure_of(strokes))
+  expect figures.any(it => it.strokes[0].size == 3000)
+  for traced in figures {
+    found = Constellation("Mine", traced, find_of(Search(traced, Set(), [])))
+    expect read(json.encode(rescue.onto(Atlas(), [found]).atlas)) == [found]
+  }
 }
