@@ -8,7 +8,7 @@ It's written in Stet, whose pages are experimental. It has only been tried in Ch
 
     stet run --watch      # serves it at http://127.0.0.1:8080
     stet test             # needs Node 22.15 or later, and Chromium
-    stet test --scripts   # also reads the built page's pixels, prints it and runs its pen dry
+    stet test --scripts   # also reads the built page's pixels, prints it, runs its pen dry and adds copies
     stet prove            # proves the claims
     stet release          # writes the site to site/dist
 
@@ -100,7 +100,7 @@ left out, it stays until it's dismissed.
 
 | A constellation is left out if | Which means |
 |-|-|
-| It couldn't be read | It's damaged, or it has more than the page could have drawn: over 3,000 points, or more lines than pairs of corners. |
+| It couldn't be read | It's damaged, or the page could never have made it: it has over 3,000 points, or more lines than pairs of corners, or it shrinks to a point on its stars. |
 | It's on the chart already | One there has the same name, drawing, corners, lines and stars. So adding a copy twice adds nothing. |
 | Another has some of its stars | That one was on the chart, or was added from earlier in the file. It may be the same figure under another name. |
 
@@ -126,7 +126,7 @@ The edges are settled like this:
 | Rule | How it's kept |
 |-|-|
 | Stars are never added or moved. | The sky is a constant, and a constellation holds only its stars' numbers. The painting is **tested**: every spot on the night, the chart and the plates is one of the sky's stars, and every star in view is painted. A checksum pins the sky itself. |
-| No star belongs to two constellations. | **Proved** of every atlas. One that's read from storage is checked then, and if it breaks this, the later constellation is left out. |
+| No star belongs to two constellations. | **Proved** of every atlas. One that's read from storage, or added from a copy, is checked then, and if it breaks this, the later constellation is left out. |
 | Each corner gets a different star. | **Proved** of every match that a search makes, and of every constellation. |
 | Between equally close fits, the one with brighter stars wins. | **Proved** among the fits that count, and those that are one allowed change from the find: none is closer than the find, and none that's as close is brighter. The sky may still hold a better fit that's further off (see the next section). |
 
@@ -146,6 +146,11 @@ These are proved too:
 - A damaged chart keeps each sound constellation, in its order, unless it shares a star with an
   earlier one that was kept, and the rest are counted. Splitting the saved text into constellations,
   and showing and saving what's kept, are only tested.
+- Once a copy has been read, adding it leaves the chart's own constellations as they were, and first.
+  Each sound one follows in its order, unless it shares a star with one before it. All the rest are
+  counted, and so are the damaged among them. If none is counted, every one has arrived. A chart's
+  constellations, added to an empty chart, give that chart. Writing and reading the file, telling
+  "there already" from "stars taken", saving, refusing and the notice's words are only tested.
 - A corrected drawing keeps the three limits, give or take a hundred-millionth of its side. A change
   that has been worked out from a gesture is refused exactly when it would break one. It alters no
   stroke, no corner but its own, and no joining or parting of any other pair.
@@ -182,10 +187,12 @@ the search is given the figure that the Corners tool shows.
   the first sheet, and the plates follow in rows of three, each on one sheet with its words.
 - test/pen.mjs runs the pen dry on the page, undoes that, and corrects, finds and names the
   fullest drawing.
+- test/copies.mjs works both buttons by keyboard, closes the chooser, and adds files of 10 MB, one
+  that nearly fills the browser's storage, and one that's too much for it.
 
 **How a named constellation can be lost.** Browsers have no lock on their storage, so if two tabs
 save within a few milliseconds, one change may be lost. A browser that's killed may lose what was
-named just before. A saved constellation that's damaged is left out, as is one that shares a star
+named or added just before. A saved constellation that's damaged is left out, as is one that shares a star
 with an earlier one that was kept, and a notice says how many until it's dismissed. If the saved text
 can't be read as a list at all, the page says so and starts a new chart. Either way, the next save
 keeps the old text in the browser under "atlas.unread", but the page can't bring it back.
@@ -231,15 +238,16 @@ The page is all in site/src.
   and `corners`, then `search`, `anchors`, `fit`, `matches` and `polish`, and then `warp`, `inking`
   and `hatching`, and ends in `atlas`. `drawing` has the pen. `gesture` turns a tap or a drag into
   a change to the drawing's `choices`, which keep to the `limits`. `candidates` says which fits count
-  and which changes of star are allowed, `labels` places and ties the names, `rescue` reads a damaged
-  atlas, and rules/proofs/ has the lemmas.
-- state/ has what changes: the sketch, the hunt for it, the view and the saved atlas.
+  and which changes of star are allowed, `labels` places and ties the names, `copies` reads a file,
+  `rescue` takes what it can from that or from a damaged atlas, and rules/proofs/ has the lemmas.
+- state/ has what changes: the sketch, the hunt for it, the view, the saved atlas and its copying.
 - paint/ draws on canvases, and views/ has the markup and the handlers.
 
 The scripts in test/ drive Chromium themselves, and get the sky and a sample atlas from
 fixtures/facts.stet. proofs/found/ holds proofs that took the prover a long search.
 
-Of Stet's parts, it uses the look, icons, dialog, toasts, tooltips, shortcuts, extra/gestures and
-extra/undo. It leaves out extra/zoomable, which magnifies a finished picture and can't turn it,
-where this sky turns and is painted afresh at each size. It leaves out tabs too, since the chart is
-a screen with an address of its own, which Back leaves.
+Of Stet's parts, it uses the look, icons, dialog, toasts, tooltips, shortcuts, uploads' file button,
+extra/gestures and extra/undo. It leaves out uploads' queue, since a copy is sent nowhere. It leaves
+out extra/zoomable, which magnifies a finished picture and can't turn it, where this sky turns and
+is painted afresh at each size. It leaves out tabs too, since the chart is a screen with an address
+of its own, which Back leaves.
