@@ -115,7 +115,8 @@ The edges are settled like this:
 
 - 10 MB is 10,485,760 bytes, and exactly that is allowed. A file's name and type don't matter.
 - A browser keeps about 5 MB. If it can't keep all that would be added, the file is refused, since
-  they'd be gone after a reload.
+  they'd be gone after a reload. The chart is as it was, but the attempt counts as a save, so a
+  damaged chart's old text is put aside (see below).
 - An editor's byte-order mark is skipped. A byte in a name that isn't UTF-8 arrives as �.
 - An added figure may lie across one of the chart's own, since only a search keeps clear.
 - A find that hasn't been named doesn't hold its stars. If a copy takes one, naming it looks again.
