@@ -124,61 +124,77 @@ The edges are settled like this:
 
 ## The rules that it keeps
 
+A search has two steps. It tries the figure all over the sky, and the best of those fits is **the
+winner**. Then it changes the winner's stars, one at a time, to make **the find** that's shown. The
+next section says which fits it tries, and which changes are allowed.
+
 | Rule | How it's kept |
 |-|-|
 | Stars are never added or moved. | The sky is a constant, and a constellation holds only its stars' numbers. The painting is **tested**: every spot on the night, the chart and the plates is one of the sky's stars, and every star in view is painted. A checksum pins the sky itself. |
-| No star belongs to two constellations. | **Proved** of every atlas. One that's read from storage, or added from a copy, is checked then, and if it breaks this, the later constellation is left out. |
+| No star belongs to two constellations. | **Proved** of every chart. One that's read from storage, or added from a copy, is checked then, and if it breaks this, the later constellation is left out. |
 | Each corner gets a different star. | **Proved** of every match that a search makes, and of every constellation. |
-| Between equally close fits, the one with brighter stars wins. | **Proved** among the fits that count, and those that are one allowed change from the find: none is closer than the find, and none that's as close is brighter. The sky may still hold a better fit that's further off (see the next section). |
+| Between equally close fits, the one with brighter stars wins. | **Proved** among the fits that the search tries, and those that are one allowed change from the find: none is closer than the find, and none that's as close is brighter. But keeping clear comes first. Fits among the named figures are passed over, however close or bright, when one in open sky is 85% alike. The sky may also hold a better fit that's never tried. |
 
-These are proved too:
+These are proved too.
 
-- The winner is one of the fits that count, and uses no star that the search was told is taken. A
-  search ends with nothing only if no fit counts.
-- The find, which is the winner after its changes, is no worse than the winner, and uses no taken
-  star either. Its two farthest corners are 190 to 330 apart, and it keeps clear if the winner did.
-  Each change is the best that there is, and the changes come to an end.
-- A fit among the named figures can win only if open sky has nothing that's 85% alike, and then
-  every such fit is in the running.
-- A match's likeness is measured from its own stars and the figure's corners, in a search and for a
-  plate's caption.
-- An atlas refuses a constellation exactly when one of its stars is taken, and renaming or removing
+**Of a search:**
+
+- The winner is one of the fits that are tried. A search ends with nothing only if there are none.
+- A fit among the named figures can win only if none in open sky is 85% alike, and then every such
+  fit is in the running.
+- Each change is the best that's allowed, and the changes come to an end.
+- The find is no worse than the winner, and keeps clear if the winner did. Neither uses a star that
+  the search was told is taken.
+- The stars of the find's first two corners are 190 to 330 apart. That those are the figure's two
+  farthest corners is only tested.
+- A likeness is measured from the figure's corners and their own stars, in a search and for a plate's
+  caption.
+
+**Of the chart and its copies:**
+
+- A chart refuses a constellation exactly when one of its stars is taken, and renaming or removing
   one leaves the rest alone.
-- A damaged chart keeps each sound constellation, in its order, unless it shares a star with an
-  earlier one that was kept, and the rest are counted. Splitting the saved text into constellations,
-  and showing and saving what's kept, are only tested.
-- Once a copy has been read, adding it leaves the chart's own constellations as they were, and first.
-  Each sound one follows in its order, unless it shares a star with one before it. All the rest are
-  counted, and so are the damaged among them. If none is counted, every one has arrived. A chart's
-  constellations, added to an empty chart, give that chart. Writing and reading the file, telling
-  "there already" from "stars taken", saving, refusing and the notice's words are only tested.
-- A corrected drawing keeps the three limits, give or take a hundred-millionth of its side. A change
-  that has been worked out from a gesture is refused exactly when it would break one. It alters no
-  stroke, no corner but its own, and no joining or parting of any other pair.
-- A later stroke keeps every joining and parting, unless it's marked as having had the corners picked
-  afresh. It keeps every corner too, unless it's marked as having lost some. Short of picking afresh,
-  a corner is dropped only for one that crowds it, and the child's never for the page's.
+- Adding a copy leaves the chart's own constellations as they were, and first.
+- Each constellation that could be read, from a copy or a damaged chart, is kept in its order, unless
+  it shares a star with one that's on the chart by then.
+- Every one that's left out is counted, and those that couldn't be read have a count of their own.
+- A chart's constellations, added to an empty chart, give that chart.
+
+**Of a drawing:**
+
+- A corrected drawing keeps the three limits, give or take a hundred-millionth of its side. Once a
+  tap or a drag has been read as a correction, it's refused exactly when it would break one.
+- A correction alters no stroke, no corner but its own, and no other pair that was joined or parted
+  by hand.
+- Unless the corners are picked afresh, a later stroke keeps every joining and parting. It drops a
+  corner only for one that crowds it, and never the child's for the page's. Dropping and picking
+  afresh are both recorded, for the notice. That it picks afresh only when it must is only tested.
 - The figure that's traced from a corrected drawing has exactly the chosen corners, every line that
   was joined by hand between them, and none that was parted.
 - The stars that are listed for circling are exactly those that have no line.
 - A drawing never has more than 3,000 points. The pen isn't dry until it has that many, and keeps
   the stroke that it ran dry in.
 
-**Where the proofs stop.** The search's claims use the same arithmetic as its code for how alike a
-fit is and where a corner should fall. That this arithmetic is the least-squares fit is only tested,
-against a plain version that shares none of it. So are the facts that a search comes to an end, that
-tied changes are settled as it says below, and that the page gives the search the atlas's stars and
-circles and shows its find. The claims on corrections share the code that measures the drawing's side,
-takes over the page's corners and scales them to the figure, which is only tested too. No proof
-reaches a canvas.
+**Where the proofs stop.** No proof reaches a canvas, and these are only tested:
+
+- **In a search:** the arithmetic for how alike a fit is and where a corner should fall. The claims
+  share it with the code, so it's tested against a plain least-squares fit that shares none of it.
+  Also that a search comes to an end, how tied changes are settled, and that the page gives the search
+  the chart's stars and circles and shows its find.
+- **In the chart and its copies:** reading, writing and saving them, refusing a file, telling "there
+  already" from "stars taken", and the notices. So no proof says that damage is noticed, and some
+  isn't. A constellation that has lost a coordinate, or has the number of a wrong star, can be read as
+  if it were sound (see REVIEWS.md).
+- **In a drawing:** the code that measures its side, takes over the page's corners and scales them to
+  the figure, all of which the claims share.
 
 **Checked as it runs:** a figure has 2 to 14 corners, a name has 1 to 40 characters, an idea fits in
 the pen, and a winner is asked for only once the search is over.
 
-**Only tested:** the page's own picking of corners and lines, which change a gesture asks for and where
-a corner lands, the bending, the taps' rings, the names' ties, and all that the page shows and does.
-That includes Undo and Redo, that a refusal is no step, that a marked loss gets its notice, and that
-the search is given the figure that the Corners tool shows.
+**Also only tested:** the page's own picking of corners and lines, which change a gesture asks for and
+where a corner lands, the bending, the taps' rings, the names' ties, and all that the page shows and
+does. That includes Undo and Redo, that a refusal is no step, that lost corners get their notice, and
+that the search is given the figure that the Corners tool shows.
 
 - test/stars.mjs reads every pixel of five views of the night, an empty and a filled chart, and 14
   plates. It hides lines and words to do that, and doesn't look while the view is swinging. It would
@@ -207,7 +223,8 @@ keeps the old text in the browser under "atlas.unread", but the page can't bring
 - **The best match found** may not be the best there is. The search puts the two corners that are
   farthest apart on every pair of free stars that's 190 to 330 apart, in a sky that's 2,000 across.
   Each other corner in turn takes the nearest free star, if there's one within 45. Those are the
-  fits that count, and the best of them is the winner. A figure is never mirrored.
+  fits that it tries, and the best of them is the winner, apart from keeping clear (see below). A
+  figure is never mirrored.
 - **The winner's stars are then changed,** one at a time, to make the find that's shown and saved. A
   change gives any one corner a free star that isn't in the figure, from anywhere in the sky. It's
   allowed if the two farthest corners' stars stay 190 to 330 apart, and if the figure still keeps
@@ -238,7 +255,7 @@ The page is all in site/src.
 - rules/ has no vars or views, and has all the claims. A drawing goes through `figure`, `outlines`
   and `corners`, then `search`, `anchors`, `fit`, `matches` and `polish`, and then `warp`, `inking`
   and `hatching`, and ends in `atlas`. `drawing` has the pen. `gesture` turns a tap or a drag into
-  a change to the drawing's `choices`, which keep to the `limits`. `candidates` says which fits count
+  a change to the drawing's `choices`, which keep to the `limits`. `candidates` says which fits are tried
   and which changes of star are allowed, `labels` places and ties the names, `copies` reads a file,
   `rescue` takes what it can from that or from a damaged atlas, and rules/proofs/ has the lemmas.
 - state/ has what changes: the sketch, the hunt for it, the view, the saved atlas and its copying.
