@@ -16,7 +16,9 @@ It's written in Stet, whose pages are experimental. It has only been tried in Ch
 
 1. **Draw** with a mouse, a finger or a pen, in as many strokes as you like, or borrow one of the
    five ideas. Gold rings show the corners that were picked out. Undo and Redo are buttons, and
-   also Ctrl+Z and Ctrl+Shift+Z. Drawing anything new leaves nothing to redo.
+   also Ctrl+Z and Ctrl+Shift+Z. Drawing anything new leaves nothing to redo. A stroke has to begin
+   on the night: with Draw, a press on the tent, the groundsheet, the lantern or the child draws
+   nothing, and is no step of Undo.
 2. If the corners aren't the ones you meant, pick **Corners** and put them right (see below).
 3. Press **Find it in the stars**. Escape goes back to the drawing.
 4. **Name it**, in up to 40 characters. 🌟 is one, but an emoji that's built of several, such as a
@@ -204,6 +206,7 @@ that the search is given the figure that the Corners tool shows.
   the first sheet, and the plates follow in rows of three, each on one sheet with its words.
 - test/pen.mjs runs the pen dry on the page, undoes that, and corrects, finds and names the
   fullest drawing.
+- test/scenery.mjs taps all over four sizes of window, and gets a mark exactly where the night shows.
 - test/copies.mjs works both buttons by keyboard, closes the chooser, and adds files of 10 MB, one
   that nearly fills the browser's storage, and one that's too much for it.
 

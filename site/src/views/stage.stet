@@ -9,6 +9,7 @@ import ../state/lookout
 import ../state/motion
 import ../state/sketch
 import ./scene
+import ./tent
 
 fn keep_painting(canvas: HTMLCanvasElement) {
   dome = night.backdrop()
@@ -39,10 +40,10 @@ pub view Stage() {
     if (@can_draw or @can_correct) and event.button == 0 and @pointers.count() == 1 {
       @pen_id = event.id
       at = lookout.on_pane(event.x, event.y)
-      if @can_draw {
-        sketch.put_pen_down(at)
-      } else {
+      if @can_correct {
         sketch.begin_correction(at, 1.0 / lookout.pane.scale())
+      } else if not tent.covers(event.client_x, event.client_y) {
+        sketch.put_pen_down(at)
       }
     } else {
       @pen_id = none

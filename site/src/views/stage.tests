@@ -290,10 +290,10 @@ test "a stroke that leaves the corners bunched has them picked afresh, and the p
   tab.click("Corners")
   draw(tab, [(300, 150), (400, 150)])
   tab.click("Draw")
-  draw(tab, [(1160, 300)])
+  draw(tab, [(1160, 620)])
   next_frame()
   expect tab.has_text(css(".toast"), "new ones were picked")
-  expect has_ring(tab, Point { x: 1160.0, y: 300.0 })
+  expect has_ring(tab, Point { x: 1160.0, y: 620.0 })
 }
 
 test "Pick for me brings back the page's corners, as one step among the strokes and corrections" {

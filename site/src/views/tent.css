@@ -7,6 +7,9 @@
 
 .tent > * { position: absolute }
 
+/* Only what's painted counts, and not the box round it or the lantern's light. */
+.solid svg *, .solid .groundsheet { pointer-events: auto }
+
 .flap {
   top: 0;
   width: clamp(70px, 25vw, 460px);

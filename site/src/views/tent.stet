@@ -1,4 +1,15 @@
 // The tent round the edge of the window. It's only scenery, and the pointer passes through it.
+import browser
+
+// Whether the scenery hides this point of the window. The browser finds only what the pointer can
+// hit, so the tent is solid for as long as it takes to ask.
+pub fn covers(x: F64, y: F64) -> Bool {
+  tent = document.element("div.tent")
+  tent.class_list.add("solid")
+  hit = document.element_from_point(x, y)
+  tent.class_list.remove("solid")
+  tent.contains(hit)
+}
 
 pub view Tent() {
   <div class="tent" aria-hidden="true">
