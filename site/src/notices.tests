@@ -1,7 +1,10 @@
 // Every notice is true, and can be read and answered, whatever the names in it.
-import test_tabs { BoundingBox, BrowserTab, css }
+import json
+import test_tabs { BoundingBox, BrowserTab, css, wait }
 import ./rules/atlas { Name }
-import ./steps { atlas_of, open_with, saved_names }
+import ./steps {
+  atlas_of, choose_copy, find_it, name_it, notices, open_page, open_with, saved_names,
+}
 
 with test_tabs
 
@@ -27,4 +30,57 @@ test "a constellation that's called 40 Ws can be got back with Undo" {
   expect_notices_fit(tab, width, height)
   tab.click("Undo")
   expect saved_names(tab) == [name]
+}
+
+fn expect_notices_fit_anywhere(tab: BrowserTab) {
+  for (short, long) in [(320, 568), (375, 667), (800, 1280)] {
+    expect_notices_fit(tab, short, long)
+    expect_notices_fit(tab, long, short)
+  }
+}
+
+// The last two are about as wide and as tall as a name can be.
+const awkward_names: List<Name> = [
+  "ROOOOOOOOOOOOOOOOOOOOOOOOOOAR",
+  "🌟".repeat(40),
+  "W ".repeat(19) + "W",
+  "\u{fdfd}".repeat(40),
+  "W\n".repeat(19) + "W",
+]
+
+test "notices fit any window, whatever the name, alone or together" {
+  set_time_limit(120s)
+  name = awkward_names[each(0..awkward_names.size)]
+  tab = open_with(atlas_of([name]), chart_address)
+  tab.click(css(`[aria-label^="Let"]`))
+  expect_notices_fit_anywhere(tab)
+  choose_copy(tab, json.encode(atlas_of([name.first_chars(20)])))
+  choose_copy(tab, json.encode(atlas_of([name])))
+  expect notices(tab).size == 3
+  expect_notices_fit_anywhere(tab)
+  tab.click("Undo")
+  expect notices(tab)[0].contains("can't come back")
+  expect_notices_fit_anywhere(tab)
+}
+
+test "the notice that a long name is on the chart fits any window" {
+  set_time_limit(120s)
+  tab = open_page()
+  tab.click("Boat")
+  find_it(tab)
+  name_it(tab, "W".repeat(40))
+  expect_notices_fit_anywhere(tab)
+}
+
+test "when there are more notices than fit, they scroll, and the oldest can still be answered" {
+  set_time_limit(120s)
+  names: List<Name> = ["A", "B", "C", "D", "E", "F"]
+  tab = open_with(atlas_of(names), chart_address)
+  for name in names { tab.click("Let {name} go") }
+  tab.resize(667, 375)
+  tab.scroll_by(css(".toasts"), 0.0, 2000.0)
+  wait(500ms)
+  expect is_inside(tab.bounding_box(css(".toast:last-child")), 667, 375)
+  tab.click(css(".toast:last-child button", text: "Undo"))
+  expect saved_names(tab) == ["A"]
 }
