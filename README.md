@@ -124,6 +124,12 @@ The edges are settled like this:
 - A find that hasn't been named doesn't hold its stars. If a copy takes one, naming it looks again.
 - A copy of a damaged chart has what the chart shows, and not the damaged text.
 
+## Notices
+
+A notice's words and buttons fit the window, whatever the names in it. A long name is broken across
+lines. Notices share the window's height, newest first, and one that's too long for its share scrolls
+its words. If there are too many for that, the list scrolls.
+
 ## The rules that it keeps
 
 A search has two steps. It tries the figure all over the sky, and the best of those fits is **the

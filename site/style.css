@@ -10,9 +10,26 @@
 }
 
 /* The controls are along the bottom, so notices go at the top. */
-.toasts { --toasts-inset: 5rem 1rem auto auto }
+.toasts { --toasts-top: 5rem; --toasts-inset: var(--toasts-top) 0 auto auto }
+
+/* Notices share the height that's left. A long one scrolls its words, which keeps every button in
+   sight, and the list itself scrolls only when there are too many for that. */
+@media screen {
+  .toasts:popover-open {
+    box-sizing: content-box;
+    height: calc(100dvh - var(--toasts-top) - 0.5rem);
+    padding: 0 1rem 0.5rem;
+    display: grid;
+    grid-auto-rows: minmax(4rem, max-content);
+    overflow-y: auto;
+    pointer-events: none;
+  }
+}
+
+.toast { pointer-events: auto }
+.toast > span { max-height: 100%; overflow-y: auto; overflow-wrap: anywhere }
 
 /* Here the chart's buttons take two rows, and a notice mustn't cover them. */
 @media (width < 660px) {
-  .atlas ~ * .toasts { --toasts-inset: 7rem 1rem auto auto }
+  .atlas ~ * .toasts { --toasts-top: 7rem }
 }

@@ -3,7 +3,7 @@ import json
 import test_tabs { BoundingBox, BrowserTab, css, wait }
 import ./rules/atlas { Name }
 import ./steps {
-  atlas_of, choose_copy, find_it, name_it, notices, open_page, open_with, saved_names,
+  choose_copy, find_it, name_it, notices, open_page, open_with, saved_names, triangles,
 }
 
 with test_tabs
@@ -22,9 +22,10 @@ fn expect_notices_fit(tab: BrowserTab, width: Int, height: Int) {
 }
 
 test "a constellation that's called 40 Ws can be got back with Undo" {
+  set_time_limit(120s)
   (width, height) = each((375, 667), (667, 375), (1280, 800))
   name: Name = "W".repeat(40)
-  tab = open_with(atlas_of([name]), chart_address)
+  tab = open_with(triangles([name]), chart_address)
   tab.resize(width, height)
   tab.click("Let {name} go")
   expect_notices_fit(tab, width, height)
@@ -51,11 +52,11 @@ const awkward_names: List<Name> = [
 test "notices fit any window, whatever the name, alone or together" {
   set_time_limit(120s)
   name = awkward_names[each(0..awkward_names.size)]
-  tab = open_with(atlas_of([name]), chart_address)
+  tab = open_with(triangles([name]), chart_address)
   tab.click(css(`[aria-label^="Let"]`))
   expect_notices_fit_anywhere(tab)
-  choose_copy(tab, json.encode(atlas_of([name.first_chars(20)])))
-  choose_copy(tab, json.encode(atlas_of([name])))
+  choose_copy(tab, json.encode(triangles([name.first_chars(20)])))
+  choose_copy(tab, json.encode(triangles([name])))
   expect notices(tab).size == 3
   expect_notices_fit_anywhere(tab)
   tab.click("Undo")
@@ -75,7 +76,7 @@ test "the notice that a long name is on the chart fits any window" {
 test "when there are more notices than fit, they scroll, and the oldest can still be answered" {
   set_time_limit(120s)
   names: List<Name> = ["A", "B", "C", "D", "E", "F"]
-  tab = open_with(atlas_of(names), chart_address)
+  tab = open_with(triangles(names), chart_address)
   for name in names { tab.click("Let {name} go") }
   tab.resize(667, 375)
   tab.scroll_by(css(".toasts"), 0.0, 2000.0)
@@ -83,4 +84,15 @@ test "when there are more notices than fit, they scroll, and the oldest can stil
   expect is_inside(tab.bounding_box(css(".toast:last-child")), 667, 375)
   tab.click(css(".toast:last-child button", text: "Undo"))
   expect saved_names(tab) == ["A"]
+}
+
+test "the drawing can be reached below a notice, and no notice is printed" {
+  set_time_limit(120s)
+  tab = open_with(triangles(["Hat"]), chart_address)
+  tab.click("Let Hat go")
+  tab.click("Back to the tent")
+  steps.draw(tab, [(1000, 400), (600, 400)])
+  expect steps.advice(tab).starts_with("2 corners") and tab.is_visible(css(".toast"))
+  tab.set_printing(true)
+  expect not tab.is_visible(css(".toast"))
 }

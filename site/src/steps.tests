@@ -152,6 +152,18 @@ pub fn atlas_of(names: [Name]) -> Atlas {
   filled
 }
 
+// These take no search, so they're quick. Each has the next three stars, from 11 on.
+pub fn triangles(names: [Name]) -> Atlas {
+  figure = figure_of([path([(0, 0), (10, 0), (3, 7), (0, 0)])])
+  var filled = Atlas()
+  for i, name in names {
+    stars = List.filled_by(3, corner => sky.StarId(11 + 3 * i + corner))
+    expect filled.add(Constellation(name, figure, Match(figure.corners, stars)))
+  }
+
+  filled
+}
+
 pub fn open_with(saved: Atlas, address: Str) -> BrowserTab {
   tab = open_blank_tab()
   tab.store(:local, "atlas", json.encode(saved))
