@@ -96,3 +96,14 @@ test "the drawing can be reached below a notice, and no notice is printed" {
   tab.set_printing(true)
   expect not tab.is_visible(css(".toast"))
 }
+
+test "Undo says that a constellation is there already, if a copy has brought it back" {
+  set_time_limit(120s)
+  first_copy = steps.atlas_of(["Teapot", "Cat"])
+  tab = open_with(first_copy, chart_address)
+  tab.click("Let Teapot go")
+  choose_copy(tab, json.encode(first_copy))
+  tab.click("Undo")
+  expect notices(tab)[0] == "Teapot is on your star chart already."
+  expect tab.texts(css("h3")) == ["Cat", "Teapot"] and saved_names(tab) == ["Cat", "Teapot"]
+}
