@@ -107,3 +107,27 @@ test "Undo says that a constellation is there already, if a copy has brought it 
   expect notices(tab)[0] == "Teapot is on your star chart already."
   expect tab.texts(css("h3")) == ["Cat", "Teapot"] and saved_names(tab) == ["Cat", "Teapot"]
 }
+
+test "whatever has happened since Let go, what Undo says agrees with the chart" {
+  set_time_limit(120s)
+  start = triangles(["Hat", "Fin"])
+  hat = start.constellations[0]
+  tab = open_with(start, chart_address)
+
+  // Another tab leaves a chart with the same name or another, on all, one or none of its stars.
+  for name in ["Hat", "Cap"] {
+    for stars in ["[11,12,13]", "[12,13,11]", "[21,22,13]", "[21,22,23]"] {
+      tab.store(:local, "atlas", json.encode(start))
+      tab.click("Let Hat go")
+      meanwhile = json.encode(start).replace("Hat", name).replace("[11,12,13]", stars)
+      tab.store(:local, "atlas", meanwhile, is_heard: name == "Cap")
+      was_there = steps.saved_atlas(tab).constellations.has(hat)
+      tab.click("Undo")
+      is_there = steps.saved_atlas(tab).constellations.has(hat)
+      expect is_there == (was_there or stars == "[21,22,23]")
+      expect notices(tab).any(it => it.contains("can't come back")) == not is_there
+      expect notices(tab).any(it => it.contains("already")) == was_there
+      wait(6s)
+    }
+  }
+}
