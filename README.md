@@ -130,6 +130,10 @@ A notice's words and buttons fit the window, whatever the names in it. A long na
 lines. Notices share the window's height, newest first, and one that's too long for its share scrolls
 its words. If there are too many for that, the list scrolls.
 
+**Undo of Let go** brings the constellation back. If a copy or another tab has done that meanwhile, the
+page says that it's there already. If another constellation has any of its stars, even the same figure
+under another name, the page says that it can't come back.
+
 ## The rules that it keeps
 
 A search has two steps. It tries the figure all over the sky, and the best of those fits is **the

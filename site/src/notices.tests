@@ -127,7 +127,8 @@ test "whatever has happened since Let go, what Undo says agrees with the chart" 
       expect is_there == (was_there or stars == "[21,22,23]")
       expect notices(tab).any(it => it.contains("can't come back")) == not is_there
       expect notices(tab).any(it => it.contains("already")) == was_there
-      wait(6s)
+      for _ in notices(tab) { tab.click("Dismiss") }
+      wait(1s)
     }
   }
 }

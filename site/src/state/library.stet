@@ -104,7 +104,10 @@ pub action let_go(constellation: Constellation) {
   change(it => it.remove(constellation.stars))
   wants_it_back =
     await toasts.show_with_button("{constellation.name} has gone, and its stars are free.", "Undo")
-  if wants_it_back and not add(constellation) {
+  if not wants_it_back or add(constellation) { return }
+  if @current.constellations.has(constellation) {
+    toasts.show("{constellation.name} is on your star chart already.")
+  } else {
     toasts.show(
       "{constellation.name} can't come back, since some of its stars have been taken.",
       kind: :warning,
