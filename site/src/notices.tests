@@ -132,3 +132,9 @@ test "whatever has happened since Let go, what Undo says agrees with the chart" 
     }
   }
 }
+
+test "a name that overrides the direction of writing doesn't turn a notice's words round" {
+  tab = open_with(triangles(["Hat\u{202e}"]), chart_address)
+  tab.click(css(`[aria-label^="Let"]`))
+  expect notices(tab) == ["Hat has gone, and its stars are free. Undo"]
+}
