@@ -138,3 +138,32 @@ test "a name that overrides the direction of writing doesn't turn a notice's wor
   tab.click(css(`[aria-label^="Let"]`))
   expect notices(tab) == ["Hat has gone, and its stars are free. Undo"]
 }
+
+test "no notice passes on a name's controls of direction, though the name keeps them" {
+  set_time_limit(120s)
+  controls = "\u{202a}\u{202b}\u{202c}\u{202d}\u{202e}\u{2066}\u{2067}\u{2068}\u{2069}"
+  name: Name = "שלום{controls}Hat"
+  tab = open_page()
+  tab.click("Boat")
+  find_it(tab)
+  name_it(tab, name)
+  expect saved_names(tab) == [name]
+  var told = notices(tab)
+  own = json.encode(steps.saved_atlas(tab))
+  tab.click("Star chart 1")
+  for meanwhile in [own, own.replace("Hat", "Cap")] {
+    tab.click(css(`[aria-label^="Let"]`))
+    tab.store(:local, "atlas", meanwhile)
+    told.append(notices(tab))
+    tab.click("Undo")
+    wait(1s)
+  }
+
+  choose_copy(tab, own)
+  told.append(notices(tab))
+  for words in ["שלוםHat is on", "שלוםHat has gone", "already", "can't come back", "left out"] {
+    expect told.any(notice => notice.contains(words))
+  }
+
+  for control in controls.chars { expect not told.join(" ").contains("{control}") }
+}
