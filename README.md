@@ -128,7 +128,8 @@ The edges are settled like this:
 
 A notice's words and buttons fit the window, whatever the names in it. A long name is broken across
 lines. Notices share the window's height, newest first, and one that's too long for its share scrolls
-its words. If there are too many for that, the list scrolls.
+its words. If there are too many for that, the list scrolls. A notice leaves out any invisible
+control of direction that's in a name, which would turn its other words round.
 
 **Undo of Let go** brings the constellation back. If a copy or another tab has done that meanwhile, the
 page says that it's there already. If another constellation has any of its stars, even the same figure

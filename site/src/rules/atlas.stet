@@ -12,6 +12,16 @@ pub type Name = Text where not it.is_blank() and it.char_count() <= longest_name
 
 pub fn read_name(typed: Str) -> Name? { Name.of(unicode.trim(typed)) }
 
+// A name as it goes in a sentence. A control of direction would turn round the words after it.
+pub fn mention(name: Name) -> Text {
+  var shown = ""
+  for it in name.chars {
+    if it is not ('\u{202a}'..='\u{202e}' | '\u{2066}'..='\u{2069}') { shown.push_char(it) }
+  }
+
+  shown
+}
+
 // The stars are in the order of the figure's corners.
 pub type Constellation {
   pub readonly name: Name,

@@ -78,7 +78,7 @@ pub fn keep() {
   look_for.stop()
   @phase = :drawing
   sketch.start_afresh()
-  toasts.show("{name} is on your star chart.", kind: :success)
+  toasts.show("{atlas.mention(name)} is on your star chart.", kind: :success)
   lookout.glide(find.artwork.wide_view(), 1200ms)
 }
 

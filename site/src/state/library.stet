@@ -102,15 +102,12 @@ pub action let_go(constellation: Constellation) {
   overlap if running
 
   change(it => it.remove(constellation.stars))
-  wants_it_back =
-    await toasts.show_with_button("{constellation.name} has gone, and its stars are free.", "Undo")
+  name = atlas.mention(constellation.name)
+  wants_it_back = await toasts.show_with_button("{name} has gone, and its stars are free.", "Undo")
   if not wants_it_back or add(constellation) { return }
   if @current.constellations.has(constellation) {
-    toasts.show("{constellation.name} is on your star chart already.")
+    toasts.show("{name} is on your star chart already.")
   } else {
-    toasts.show(
-      "{constellation.name} can't come back, since some of its stars have been taken.",
-      kind: :warning,
-    )
+    toasts.show("{name} can't come back, since some of its stars have been taken.", kind: :warning)
   }
 }
