@@ -43,6 +43,13 @@ pub fn notices(tab: BrowserTab) -> List<Text> {
   tab.texts(css(".toast")).map(it => Text(it.trim_suffix(" ×")))
 }
 
+pub fn dismiss_notices(tab: BrowserTab) {
+  while tab.is_visible(css(".toast")) {
+    tab.click(css(".toast:first-child .toast-dismiss"))
+    wait(1s)
+  }
+}
+
 pub fn is_lit(tab: BrowserTab, at: Point) -> Bool {
   color = tab.color_at(night, at.x, at.y)
   color.r + color.g + color.b > 540
@@ -133,6 +140,13 @@ pub fn name_it(tab: BrowserTab, name: Str) {
   tab.click("Name it")
 }
 
+pub fn find_and_name(tab: BrowserTab, idea: Str) {
+  tab.click(idea)
+  find_it(tab)
+  tab.click("Name it")
+  wait(2s)
+}
+
 pub fn saved_atlas(tab: BrowserTab) -> Atlas {
   json.decode<Atlas>(tab.stored(:local, "atlas") else return Atlas())
 }
@@ -171,6 +185,15 @@ pub fn open_with(saved: Atlas, address: Str) -> BrowserTab {
   tab.set_frame_rate(5)
   next_frame()
   tab
+}
+
+pub fn save_copy(tab: BrowserTab) -> Text {
+  before = tab.downloads().size
+  tab.click("Save a copy")
+  wait(1s)
+  [file] = tab.downloads()[before..] else panic("one file was saved")
+  expect file.name == "star-chart.json"
+  file.text()
 }
 
 pub fn choose_copy(tab: BrowserTab, contents: [u8]) {

@@ -4,22 +4,13 @@ import ../rules/geometry { Point }
 import ../rules/helpers { box }
 import ../rules/sky
 import ../steps {
-  Sight, advice, atlas_of, choose_copy, draw, find_it, kite, name_it, next_frame, notices,
-  open_page, open_with, saved_atlas, saved_names,
+  Sight, advice, atlas_of, choose_copy, draw, find_and_name, find_it, kite, name_it, next_frame, notices,
+  open_page, open_with, save_copy, saved_atlas, saved_names,
 }
 
 with test_tabs
 
 const chart_address = "/?view=chart"
-
-fn save_copy(tab: BrowserTab) -> Text {
-  before = tab.downloads().size
-  tab.click("Save a copy")
-  wait(1s)
-  [file] = tab.downloads()[before..] else panic("one file was saved")
-  expect file.name == "star-chart.json"
-  file.text()
-}
 
 test "a copy is the chart as the browser keeps it, and there's none of an empty chart" {
   expect open_page(address: chart_address).is_disabled("Save a copy")
@@ -47,13 +38,6 @@ fn plates(tab: BrowserTab) -> List<Text> { tab.texts(css("h3")) }
 
 fn stars_of(constellation: Constellation) -> List<Int> {
   constellation.stars.map(it => Int(it)).sorted()
-}
-
-fn find_and_name(tab: BrowserTab, idea: Str) {
-  tab.click(idea)
-  find_it(tab)
-  tab.click("Name it")
-  wait(2s)
 }
 
 test "a copy gives another browser the same chart, on which the boat is found as it would have been" {

@@ -1,11 +1,12 @@
 import json
 import test_tabs { BrowserTab, css, open_blank_tab, wait }
-import ../rules/atlas { Constellation, Name }
+import ../rules/atlas { Atlas, Constellation, Name }
 import ../rules/helpers { figure_of, path }
 import ../rules/matches { Match }
 import ../rules/sky { StarId }
 import ../steps {
-  atlas_of, find_it, name_it, next_frame, notices, open_page, open_with, saved_atlas, saved_names,
+  atlas_of, dismiss_notices, find_and_name, find_it, name_it, next_frame, notices, open_page,
+  open_with, saved_atlas, saved_names,
 }
 
 with test_tabs
@@ -184,4 +185,30 @@ test "a chart that's damaged again, before any save, is rescued and reported afr
     tab.store(:local, "atlas", chart_of([item, "7"]))
     expect tab.texts(css("h3")) == [name] and notices(tab) == [one_left_out]
   }
+}
+
+fn unsaved_warnings(tab: BrowserTab) -> List<Text> {
+  notices(tab).filter(it => it.contains("couldn't be saved"))
+}
+
+test "a full browser warns of every constellation that it can't keep, and a copy keeps them" {
+  set_time_limit(240s)
+  tab = open_with(atlas_of(["The Teapot", "The Cat"]), "/")
+  tab.set_storage_full(true)
+  find_and_name(tab, "Boat")
+  dismiss_notices(tab)
+  if tab.is_visible("Dismiss") { tab.click("Dismiss") }
+  find_and_name(tab, "Whale")
+  expect unsaved_warnings(tab).map(it => it.contains("Save a copy")) == [true]
+
+  names: List<Text> = ["The Teapot", "The Cat", "The Boat", "The Whale"]
+  tab.click("Star chart 4")
+  expect json.decode<Atlas>(steps.save_copy(tab)).constellations.map(it => Text(it.name)) == names
+  dismiss_notices(tab)
+  tab.set_storage_full(false)
+  tab.click("Back to the tent")
+  find_and_name(tab, "Rocket")
+  expect notices(tab) == ["The Rocket is on your star chart."]
+  tab.visit("/?view=chart")
+  expect tab.texts(css("h3")) == names + ["The Rocket"]
 }
