@@ -1,4 +1,5 @@
 import json
+import random
 import test_tabs { BrowserTab, css, open_blank_tab, wait }
 import ../rules/atlas { Atlas, Constellation, Name }
 import ../rules/helpers { figure_of, path }
@@ -211,4 +212,45 @@ test "a full browser warns of every constellation that it can't keep, and a copy
   expect notices(tab) == ["The Rocket is on your star chart."]
   tab.visit("/?view=chart")
   expect tab.texts(css("h3")) == names + ["The Rocket"]
+}
+
+// Makes some change to the chart, of any kind that the Star chart has.
+fn change_at_random(tab: BrowserTab, edit rng: random.Rng, new_name: Str) {
+  names = tab.texts(css("h3"))
+  if names.is_empty() or rng.chance(0.2) {
+    return steps.choose_copy(tab, json.encode(steps.triangles(["Kite", "Hat", "Fin"])))
+  }
+
+  name = names[rng.below(names.size)]
+  if rng.chance(0.4) {
+    tab.click("Rename {name}")
+    tab.type("New name", if rng.chance(0.3) { name } else { new_name })
+    tab.press("enter")
+  } else if tab.is_visible("Undo") {
+    tab.click("Undo")
+  } else {
+    tab.click("Let {name} go")
+  }
+}
+
+test "a warning comes exactly when the chart changes and the browser doesn't keep it" {
+  set_time_limit(240s)
+  var rng = random.new(each(1, 2))
+  tab = open_with(steps.triangles(["Kite", "Hat"]), "/?view=chart")
+  tab.resize(1280, 1400)
+  for step in 0..20 {
+    tab.set_storage_full(rng.chance(0.7))
+    before = tab.texts(css("h3"))
+    change_at_random(tab, edit rng, "Name {step}")
+    shown = tab.texts(css("h3"))
+    is_unkept = shown != before and shown != saved_names(tab)
+    expect unsaved_warnings(tab).size == if is_unkept { 1 } else { 0 }
+    expect unsaved_warnings(tab).all(it => it.contains("will keep it") == not shown.is_empty())
+
+    // Only an Undo is left for the next step.
+    for _ in notices(tab).filter(it => not it.ends_with("Undo")) {
+      tab.click(css(".toast:nth-child(1 of :not([data-kind=info])) .toast-dismiss"))
+      wait(600ms)
+    }
+  }
 }
