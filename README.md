@@ -135,6 +135,12 @@ control of direction that's in a name, which would turn its other words round.
 page says that it's there already. If another constellation has any of its stars, even the same figure
 under another name, the page says that it can't come back.
 
+**If the browser can't keep a change** to the chart, because its storage is full or blocked, the page
+says so every time, and that Save a copy will keep it. That goes for naming, renaming, letting go and
+its Undo. The warning stays until it's dismissed, and a new one replaces it. The change holds until a
+reload, and the next save that works keeps it too. There's no copy of an empty chart, so then the
+warning says that instead. A copy that can't be kept is refused, with a notice of its own.
+
 ## The rules that it keeps
 
 A search has two steps. It tries the figure all over the sky, and the best of those fits is **the

@@ -4,8 +4,8 @@ import ../rules/geometry { Point }
 import ../rules/helpers { box }
 import ../rules/sky
 import ../steps {
-  Sight, advice, atlas_of, choose_copy, draw, find_and_name, find_it, kite, name_it, next_frame, notices,
-  open_page, open_with, save_copy, saved_atlas, saved_names,
+  Sight, advice, atlas_of, choose_copy, draw, find_and_name, find_it, kite, name_it, next_frame,
+  notices, open_page, open_with, save_copy, saved_atlas, saved_names,
 }
 
 with test_tabs
@@ -242,6 +242,7 @@ test "a copy that the browser can't keep is refused, and a change that's unsaved
     tab.click("Rename Pot")
     tab.type("New name", name)
     tab.press("enter")
+    tab.click("OK")
   }
 
   choose_copy(tab, first_copy())

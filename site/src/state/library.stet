@@ -7,7 +7,7 @@ import ../rules/rescue { Omission, Rescue }
 
 const saved_key = "atlas"
 
-live saved = storage.slot(saved_key, Atlas())
+live saved = storage.slot(saved_key, Atlas(), shows_notice: false)
 
 // The slot reads all of the saved text or none. This is the text, when it reads none.
 var damaged_text = read_damaged_text()
@@ -56,7 +56,8 @@ pub live entries = @current.constellations.map(constellation => Entry {
 })
 
 // A change starts from what was rescued. The slot puts the damaged text aside as it's replaced.
-fn change<R: Owned>(make_change: pure fn(edit Atlas) -> R) -> R {
+// This says nothing if the save fails, so its caller has to.
+fn try_change<R: Owned>(make_change: pure fn(edit Atlas) -> R) -> R {
   check_for_damage()
   if @rescued.take() is some(rescued) {
     @saved.set(rescued.atlas)
@@ -64,6 +65,31 @@ fn change<R: Owned>(make_change: pure fn(edit Atlas) -> R) -> R {
   }
 
   @saved.change(make_change)
+}
+
+// A change that the browser can't keep holds until a reload, and the child is told each time.
+fn change<R: Owned>(make_change: pure fn(edit Atlas) -> R) -> R {
+  (outcome, is_changed) = try_change(it => {
+    before = copy it
+    (make_change(edit it), it != before)
+  })
+
+  if is_changed and @saved.has_failed { warn_of_unsaved() }
+  outcome
+}
+
+// Only a notice that has a button goes when its action is stopped, and so can be replaced.
+action warn_of_unsaved() {
+  restart if running
+
+  remedy = if @count > 0 {
+    "Save a copy, on the Star chart, will keep it."
+  } else {
+    "Save a copy can't keep an empty chart."
+  }
+
+  warning = "A change to your chart couldn't be saved on this device, so a reload may lose it."
+  _ = await toasts.show_with_button("{warning} {remedy}", "OK", kind: :error, duration: 0s)
 }
 
 // Returns false if one of its stars has been taken since it was found.
@@ -77,7 +103,7 @@ pub fn add_all(newcomers: [Constellation?]) -> List<Omission>? {
   trial = rescue.onto(@current, newcomers)
   if trial.left_out.size == newcomers.size { return trial.left_out }
 
-  (added, left_out) = change(it => {
+  (added, left_out) = try_change(it => {
     own = it.constellations.size
     joined = rescue.onto(it, newcomers)
     it = joined.atlas
@@ -87,7 +113,7 @@ pub fn add_all(newcomers: [Constellation?]) -> List<Omission>? {
   if not @saved.has_failed { return left_out }
 
   // The slot holds on to what it couldn't save, which would make every later save fail too.
-  change(it => {
+  try_change(it => {
     for constellation in added { it.remove(constellation.stars) }
   })
 

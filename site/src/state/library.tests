@@ -1,6 +1,6 @@
 import json
 import random
-import test_tabs { BrowserTab, css, open_blank_tab, wait }
+import test_tabs { BrowserTab, css, open_blank_tab, role, wait }
 import ../rules/atlas { Atlas, Constellation, Name }
 import ../rules/helpers { figure_of, path }
 import ../rules/matches { Match }
@@ -198,7 +198,6 @@ test "a full browser warns of every constellation that it can't keep, and a copy
   tab.set_storage_full(true)
   find_and_name(tab, "Boat")
   dismiss_notices(tab)
-  if tab.is_visible("Dismiss") { tab.click("Dismiss") }
   find_and_name(tab, "Whale")
   expect unsaved_warnings(tab).map(it => it.contains("Save a copy")) == [true]
 
@@ -223,13 +222,13 @@ fn change_at_random(tab: BrowserTab, edit rng: random.Rng, new_name: Str) {
 
   name = names[rng.below(names.size)]
   if rng.chance(0.4) {
-    tab.click("Rename {name}")
+    tab.click(role(:button, "Rename {name}"))
     tab.type("New name", if rng.chance(0.3) { name } else { new_name })
     tab.press("enter")
   } else if tab.is_visible("Undo") {
     tab.click("Undo")
   } else {
-    tab.click("Let {name} go")
+    tab.click(role(:button, "Let {name} go"))
   }
 }
 
@@ -248,9 +247,27 @@ test "a warning comes exactly when the chart changes and the browser doesn't kee
     expect unsaved_warnings(tab).all(it => it.contains("will keep it") == not shown.is_empty())
 
     // Only an Undo is left for the next step.
-    for _ in notices(tab).filter(it => not it.ends_with("Undo")) {
-      tab.click(css(".toast:nth-child(1 of :not([data-kind=info])) .toast-dismiss"))
+    while notices(tab).find_where(it => not it.ends_with("Undo")) is some(at) {
+      tab.click(css(".toast:nth-child({at + 1}) .toast-dismiss"))
       wait(600ms)
     }
   }
+}
+
+test "the warning stays until it's dismissed, on either screen, and a new one replaces it" {
+  set_time_limit(120s)
+  tab = open_with(steps.triangles(["Kite", "Hat", "Fin"]), "/?view=chart")
+  tab.set_storage_full(true)
+  for name in ["Kite", "Hat"] { tab.click(role(:button, "Let {name} go")) }
+  wait(5m)
+  warning = "A change to your chart couldn't be saved on this device, so a reload may lose it."
+  expect notices(tab) == ["{warning} Save a copy, on the Star chart, will keep it. OK"]
+  tab.click(role(:button, "Let Fin go"))
+  expect unsaved_warnings(tab) == ["{warning} Save a copy can't keep an empty chart. OK"]
+  tab.set_storage_full(false)
+  tab.click("Undo")
+  tab.click("Back to the tent")
+  expect unsaved_warnings(tab).size == 1 and saved_names(tab) == ["Fin"]
+  tab.click("OK")
+  expect notices(tab) == []
 }
