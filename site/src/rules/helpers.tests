@@ -16,6 +16,7 @@ pub fn figure_of(drawing: [List<Point>]) -> Figure {
 
 pub const kite = [(640, 120), (760, 260), (640, 520), (520, 260), (640, 120)]
 pub const box = [(440, 140), (840, 140), (840, 500), (440, 500), (440, 140)]
+pub const house = [(440, 500), (440, 280), (640, 120), (840, 280), (840, 500), (440, 500)]
 
 // Spots are pixels in a window of 1280 by 800.
 const pane = camera.pane_in(1280.0, 800.0)

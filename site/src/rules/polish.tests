@@ -55,6 +55,7 @@ test "as the sky fills, a brighter star is passed over if it would make a figure
   }
 
   finds = atlas.constellations.map(it => it.as_match())
+  expect finds.map(it => Int(it.stars[0])) == [341, 2133, 42, 2333, 351]
   expect finds.map(it => Int(it.likeness)) == [95, 94, 97, 95, 94]
   expect finds.map(it => it.brightness) == [101, 132, 78, 67, 113]
 

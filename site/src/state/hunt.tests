@@ -1,6 +1,8 @@
-import test_tabs { becomes_true, css, wait }
+import test_tabs { BrowserTab, becomes_true, css, wait }
+import ../rules/artwork { Artwork }
 import ../rules/atlas { Atlas, Constellation }
-import ../rules/helpers { figure_of, find_of, path }
+import ../rules/geometry { Pose }
+import ../rules/helpers { figure_of, find_of, house, path }
 import ../rules/matches { Match }
 import ../rules/samples { Sample }
 import ../rules/search { Search }
@@ -151,4 +153,30 @@ test "a find's name takes 40 characters and no more, even if they're emoji" {
 
   tab.click("Name it")
   expect saved_names(tab) == ["🌟".repeat(40)]
+}
+
+// It's left with the two corners of its right wall.
+fn draw_lopsided_house(tab: BrowserTab) {
+  draw(tab, house)
+  tab.click("Corners")
+  for ring in house[..3] { draw(tab, [ring]) }
+}
+
+test "a house that has corners on one side only is whole on the chart" {
+  set_time_limit(120s)
+  tab = open_with(atlas_of(["Teapot", "Cat"]), "/")
+  draw_lopsided_house(tab)
+  find_it(tab)
+  expect advice(tab).starts_with("Found! 2 stars, 100% alike.")
+  name_it(tab, "House")
+  found = saved_atlas(tab).constellations[2]
+  outline = Artwork(found.figure, found.stars).points_at(Pose {})
+  expect outline.all(point => point.length() <= 1000.0)
+
+  tab.click("Star chart 3")
+  chart = steps.on_paper(tab, found, plate: css("li:last-child canvas"))[0]
+  for i in 0..outline.size by 10 {
+    expect steps.colors_near(tab, chart.to_canvas.place(outline[i]), canvas: chart.canvas)
+      .any(color => color.g < 170)
+  }
 }
