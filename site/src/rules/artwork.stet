@@ -30,6 +30,9 @@ pub fn Artwork.new(figure: Figure, stars: [StarId]) -> Artwork {
       == (stars.has(star) and not any line in result.lines { line.0 == star or line.1 == star })
   }
 
+  // Its outline is the one that a search keeps in the sky.
+  claim identical(result.outline, Inking.over(figure, stars))
+
   warp = Warp(figure.corners, stars.map(sky.position))
   flat = hatching.hatch(figure)
   outline = Inking(figure, warp)

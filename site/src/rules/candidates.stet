@@ -1,8 +1,10 @@
 // What the search chooses among, as README.md says it. None of this runs. The search's claims are
 // stated in these terms, so it has no grid, no order and no giving up, and spells out its numbers.
+import ./figure { Figure }
 import ./fit
 import ./free_stars { is_nearest }
 import ./geometry { Circle, Point }
+import ./inking { Inking }
 import ./matches { Match, are_different, likeness_of }
 import ./sky { StarId }
 
@@ -31,6 +33,15 @@ pub spec fn aim(stars: [StarId], corners: [Point], corner: Int) -> Point {
   require 0 <= corner < corners.size, corner <= stars.size
 
   fit.first_pairs(corners, stars.map(sky.position), corner).pose().place(corners[corner])
+}
+
+// Bent over these stars, every point of the drawing is within 1000 of the middle of the sky.
+pub spec fn is_in_sky(stars: [StarId], figure: Figure) -> Bool {
+  opaque
+
+  every path in Inking.over(figure, stars).strokes() {
+    every point in path { point.length() <= 1000.0 }
+  }
 }
 
 // A circle as wide as the figure, about its middle, cuts into none of the others.

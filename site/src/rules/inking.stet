@@ -1,6 +1,7 @@
 // What's engraved of a drawing, once it has been bent over its stars.
 import ./figure { Figure }
 import ./geometry { Circle, Point }
+import ./sky { StarId }
 import ./warp { Warp }
 
 // A mark that reaches no further than this from its middle is a tap, in a figure that's 1000
@@ -23,6 +24,10 @@ pub fn Inking.new(figure: Figure, warp: Warp, bend: F64 = 1.0) -> Inking {
   }
 
   inking
+}
+
+pub fn Inking.over(figure: Figure, stars: [StarId]) -> Inking {
+  Inking(figure, Warp(figure.corners, stars.map(sky.position)))
 }
 
 // Every stroke, with each ring as the single point that was tapped.

@@ -4,7 +4,8 @@
 // Last, the winner is polished.
 import ./anchors { is_good_width }
 import ./candidates {
-  can_anchor, cannot_beat, is_allowed, is_candidate, is_clear, is_eligible, no_change_beats,
+  can_anchor, cannot_beat, is_allowed, is_candidate, is_clear, is_eligible, is_in_sky,
+  no_change_beats,
 }
 import ./figure { Figure }
 import ./fit { Fit }
@@ -24,7 +25,7 @@ const sweep =
   List.filled_by(sky.star_count, star => StarId(star)).sorted_by(star => sky.position(star).angle())
 
 pub type Search {
-  pub readonly corners: List<Point>,
+  pub readonly figure: Figure,
   pub readonly free: FreeStars,
   pub readonly contest: Contest,
   // The other constellations. The first sweep keeps clear of them, and a second doesn't.
@@ -35,39 +36,44 @@ pub type Search {
   // The pair of stars that was tried last.
   pub readonly latest: (StarId, StarId)? = none,
 }
-  claim @corners.size >= 2
+  claim @figure.corners.size >= 2
   // Every match has one star for each corner, and none of them belongs to a constellation.
   claim every entry in @contest.entries {
-    entry.stars.size == @corners.size and every star in entry.stars { not @free.taken.has(star) }
+    entry.stars.size == @figure.corners.size
+      and every star in entry.stars { not @free.taken.has(star) }
   }
   // The contest is decided by how alike each match's own stars are to this figure.
-  claim every entry in @contest.entries { entry.likeness == likeness_of(@corners, entry.stars) }
+  claim every entry in @contest.entries {
+    entry.likeness == likeness_of(@figure.corners, entry.stars)
+  }
   // Only a candidate is entered, and in the first sweep only one that's in open sky.
   claim every entry in @contest.entries {
-    is_candidate(entry.stars, @corners, @free.taken)
-      and if @is_first_sweep { is_clear(entry.stars[0], entry.stars[1], @corners, @others) }
+    is_candidate(entry.stars, @figure.corners, @free.taken)
+      and if @is_first_sweep {
+        is_clear(entry.stars[0], entry.stars[1], @figure.corners, @others)
+      }
   }
   // Nothing that this sweep has passed could beat the leader.
   claim @swept <= sweep.size and every stars: List<StarId> {
-    if is_candidate(stars, @corners, @free.taken)
+    if is_candidate(stars, @figure.corners, @free.taken)
         and sweep[..@swept].has(stars[0])
-        and (not @is_first_sweep or is_clear(stars[0], stars[1], @corners, @others)) {
-      cannot_beat(stars, @corners, @contest.leader)
+        and (not @is_first_sweep or is_clear(stars[0], stars[1], @figure.corners, @others)) {
+      cannot_beat(stars, @figure.corners, @contest.leader)
     }
   }
   // There's a second sweep only if it's needed, and always if it is.
   claim if not @is_first_sweep {
-    not candidates.has_good_open_sky(@corners, @free.taken, @others)
+    not candidates.has_good_open_sky(@figure.corners, @free.taken, @others)
   }
   claim if @is_first_sweep and @swept == sweep.size and not @others.is_empty() {
     @contest.leader is some(leader) and leader.likeness >= 85
   }
 
 pub fn Search.new(figure: Figure, take taken: Set<StarId>, take others: List<Circle>) -> Search {
-  claim result.corners == figure.corners and identical(result.free.taken, old taken)
+  claim identical(result.figure, figure) and identical(result.free.taken, old taken)
   claim identical(result.others, old others)
 
-  Search { corners: figure.corners, free: FreeStars(taken), contest: Contest(), others }
+  Search { figure, free: FreeStars(taken), contest: Contest(), others }
 }
 
 pub fn Search.is_over(self) -> Bool { @swept >= sweep.size }
@@ -77,22 +83,25 @@ pub fn Search.is_over(self) -> Bool { @swept >= sweep.size }
 pub fn Search.winner(self) -> Match? {
   require @is_over()
   claim if result is some(best) {
-    is_eligible(best.stars, @corners, @free.taken, @others)
-      and best.likeness == likeness_of(@corners, best.stars)
+    is_eligible(best.stars, @figure.corners, @free.taken, @others)
+      and best.likeness == likeness_of(@figure.corners, best.stars)
   }
 
   claim every stars: List<StarId> {
-    if is_eligible(stars, @corners, @free.taken, @others) { cannot_beat(stars, @corners, result) }
+    if is_eligible(stars, @figure.corners, @free.taken, @others) {
+      cannot_beat(stars, @figure.corners, result)
+    }
   }
 
   // Whatever counts as eligible, the winner leaves no corner bare and robs no constellation.
   claim if result is some(best) {
-    best.stars.size == @corners.size and every star in best.stars { not @free.taken.has(star) }
+    best.stars.size == @figure.corners.size
+      and every star in best.stars { not @free.taken.has(star) }
   }
 
   // A child is never told that there are too few stars while the figure has somewhere to go.
   claim if result is none {
-    every stars: List<StarId> { not is_candidate(stars, @corners, @free.taken) }
+    every stars: List<StarId> { not is_candidate(stars, @figure.corners, @free.taken) }
   }
 
   proof sweep_misses_no_star()
@@ -106,37 +115,43 @@ pub fn Search.find(self) -> Match? {
 
   // It keeps clear of the others if the winner did, and no allowed change could better it.
   claim if result is some(best) and @winner() is some(winner) {
-    spec avoided = if is_clear(winner.stars[0], winner.stars[1], @corners, @others) {
+    spec avoided = if is_clear(winner.stars[0], winner.stars[1], @figure.corners, @others) {
       @others
     } else {
       []
     }
 
-    is_allowed(best.stars, @corners, @free.taken, avoided)
-      and no_change_beats(best.stars, best, @corners, @free.taken, avoided)
-      and best.likeness == likeness_of(@corners, best.stars)
+    is_allowed(best.stars, @figure.corners, @free.taken, avoided)
+      and no_change_beats(best.stars, best, @figure.corners, @free.taken, avoided)
+      and best.likeness == likeness_of(@figure.corners, best.stars)
   }
 
   // The changes never cost a child a better fit that the search had found.
   claim every stars: List<StarId> {
-    if is_eligible(stars, @corners, @free.taken, @others) { cannot_beat(stars, @corners, result) }
+    if is_eligible(stars, @figure.corners, @free.taken, @others) {
+      cannot_beat(stars, @figure.corners, result)
+    }
   }
 
   // Whatever changes are allowed, they leave no corner bare and rob no constellation.
   claim if result is some(best) {
-    best.stars.size == @corners.size and every star in best.stars { not @free.taken.has(star) }
+    best.stars.size == @figure.corners.size
+      and every star in best.stars { not @free.taken.has(star) }
   }
 
+  // No part of a new figure is off the chart, wherever its corners are.
+  claim if result is some(best) { is_in_sky(best.stars, @figure) }
+
   winner = try @winner()
-  is_in_open_sky = anchors.keep_clear(winner.stars[0], winner.stars[1], @corners, @others)
-  polish.polished(winner, @corners, @free.taken, if is_in_open_sky { @others } else { [] })
+  is_in_open_sky = anchors.keep_clear(winner.stars[0], winner.stars[1], @figure.corners, @others)
+  polish.polished(winner, @figure.corners, @free.taken, if is_in_open_sky { @others } else { [] })
 }
 
 // Does the part of the search that begins from the next `count` stars. However the search is cut
 // into parts, it finds the same match.
 pub fn Search.advance(edit self, count: Size) {
   // It goes on looking for the same figure among the same stars, and forgets no match.
-  claim identical(@corners, old @corners) and identical(@free, old @free)
+  claim identical(@figure, old @figure) and identical(@free, old @free)
   claim identical(@others, old @others)
   claim every entry in old @contest.entries { @contest.entries.has(entry) }
 
@@ -165,7 +180,7 @@ fn Search.try_from(edit self, first: StarId) {
   claim every entry in old @contest.entries { @contest.entries.has(entry) }
 
   if @free.taken.has(first) { return }
-  spread = fit.spread_of(@corners)
+  spread = fit.spread_of(@figure.corners)
   for second in 0..sky.star_count {
     invariant @has_tried(first, second)
 
@@ -174,61 +189,63 @@ fn Search.try_from(edit self, first: StarId) {
     @tries += 1
     @latest = (first, second)
     stars = @follow(first, second, spread) else continue
-    @contest.enter(Match(@corners, stars))
+    @contest.enter(Match(@figure.corners, stars))
   }
 }
 
 // Where the figure is when its two widest corners are on these stars.
 pub fn Search.pose_on(self, first: StarId, second: StarId) -> Pose {
-  anchors.pose(first, second, @corners)
+  anchors.pose(first, second, @figure.corners)
 }
 
 fn Search.has_room(self, first: StarId, second: StarId) -> Bool {
-  claim result == (not @is_first_sweep or is_clear(first, second, @corners, @others))
+  claim result == (not @is_first_sweep or is_clear(first, second, @figure.corners, @others))
 
-  not @is_first_sweep or anchors.keep_clear(first, second, @corners, @others)
+  not @is_first_sweep or anchors.keep_clear(first, second, @figure.corners, @others)
 }
 
 // Finds stars for the other corners. It gives up once the match could neither beat the leader nor
 // tie with it.
 fn Search.follow(self, first: StarId, second: StarId, spread: F64) -> List<StarId>? {
   proved require can_anchor(first, second, @free.taken)
-  proved require identical(spread, fit.spread_of(@corners))
+  proved require identical(spread, fit.spread_of(@figure.corners))
   claim if result is some(found) {
-    found.size == @corners.size
+    found.size == @figure.corners.size
       and are_different(found)
       and every star in found { not @free.taken.has(star) }
   }
 
   claim if result is some(found) {
-    is_candidate(found, @corners, @free.taken) and found[..2] == [first, second]
+    is_candidate(found, @figure.corners, @free.taken) and found[..2] == [first, second]
   }
 
   claim every whole: List<StarId> {
-    if is_candidate(whole, @corners, @free.taken) and whole[0] == first and whole[1] == second {
-      result == whole or likeness_of(@corners, whole) < @likeness_to_beat()
+    if is_candidate(whole, @figure.corners, @free.taken)
+        and whole[0] == first
+        and whole[1] == second {
+      result == whole or likeness_of(@figure.corners, whole) < @likeness_to_beat()
     }
   }
 
   var stars: List<StarId> = [first, second]
-  var so_far = Fit.of(@corners[..2], [sky.position(first), sky.position(second)])
-  proof begins(stars, @corners, @free.taken)
-  for done, corner in @corners[2..] {
+  var so_far = Fit.of(@figure.corners[..2], [sky.position(first), sky.position(second)])
+  proof begins(stars, @figure.corners, @free.taken)
+  for done, corner in @figure.corners[2..] {
     invariant stars.size == done + 2 and stars[0] == first and stars[1] == second
-    invariant identical(so_far, fit_so_far(stars, @corners))
-      and is_begun(stars, @corners, @free.taken)
+    invariant identical(so_far, fit_so_far(stars, @figure.corners))
+      and is_begun(stars, @figure.corners, @free.taken)
 
-    proof next_is_forced(stars, @corners, @free.taken)
+    proof next_is_forced(stars, @figure.corners, @free.taken)
     star = try @free.nearest(so_far.pose().place(corner), stars)
     spec before = stars
     stars.push(star)
     so_far.add(corner, sky.position(star))
-    proof goes_on(before, stars, @corners, @free.taken)
-    prove identical(so_far, fit_so_far(stars, @corners))
-    proof ends_no_better(stars, @corners, @free.taken)
+    proof goes_on(before, stars, @figure.corners, @free.taken)
+    prove identical(so_far, fit_so_far(stars, @figure.corners))
+    proof ends_no_better(stars, @figure.corners, @free.taken)
     if so_far.best_likeness(spread) < @likeness_to_beat() { return none }
   }
 
-  proof is_finished(stars, @corners, @free.taken)
+  proof is_finished(stars, @figure.corners, @free.taken)
   stars
 }

@@ -30,11 +30,11 @@ proof fn sweep_misses_no_star() {
 // No candidate that begins with `first`, and then one of the first `count` stars, beats the leader.
 spec fn Search.has_tried(self, first: StarId, count: Int) -> Bool {
   every stars: List<StarId> {
-    if is_candidate(stars, @corners, @free.taken)
+    if is_candidate(stars, @figure.corners, @free.taken)
         and stars[0] == first
         and stars[1] < count
-        and (not @is_first_sweep or is_clear(stars[0], stars[1], @corners, @others)) {
-      cannot_beat(stars, @corners, @contest.leader)
+        and (not @is_first_sweep or is_clear(stars[0], stars[1], @figure.corners, @others)) {
+      cannot_beat(stars, @figure.corners, @contest.leader)
     }
   }
 }
