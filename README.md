@@ -143,8 +143,8 @@ warning says that instead. A copy that can't be kept is refused, with a notice o
 
 ## The rules that it keeps
 
-A search has two steps. It tries the figure all over the sky, and the best of those fits is **the
-winner**. Then it changes the winner's stars, one at a time, to make **the find** that's shown. The
+A search has two steps. It tries the figure all over the sky, and the best of those fits that leave
+the whole drawing in the sky is **the winner**. Then it changes the winner's stars, one at a time, to make **the find** that's shown. The
 next section says which fits it tries, and which changes are allowed.
 
 | Rule | How it's kept |
@@ -152,15 +152,17 @@ next section says which fits it tries, and which changes are allowed.
 | Stars are never added or moved. | The sky is a constant, and a constellation holds only its stars' numbers. The painting is **tested**: every spot on the night, the chart and the plates is one of the sky's stars, and every star in view is painted. A checksum pins the sky itself. |
 | No star belongs to two constellations. | **Proved** of every chart. One that's read from storage, or added from a copy, is checked then, and if it breaks this, the later constellation is left out. |
 | Each corner gets a different star. | **Proved** of every match that a search makes, and of every constellation. |
-| Between equally close fits, the one with brighter stars wins. | **Proved** among the fits that the search tries, and those that are one allowed change from the find: none is closer than the find, and none that's as close is brighter. But keeping clear comes first. Fits among the named figures are passed over, however close or bright, when one in open sky is 85% alike. The sky may also hold a better fit that's never tried. |
+| Between equally close fits, the one with brighter stars wins. | **Proved** among the fits that the search tries, and those that are one allowed change from the find: none is closer than the find, and none that's as close is brighter. But the rim and keeping clear come first. A fit that crosses the rim never counts, and fits among the named figures are passed over, however close or bright, when one in open sky is 85% alike. The sky may also hold a better fit that's never tried. |
+| A newly found figure is whole on the chart, wherever its corners are. | **Proved** of the outline that's engraved: bent over its stars, every point of it is in the sky. That the chart paints the sky inside its rim is only tested. |
 
 These are proved too.
 
 **Of a search:**
 
-- The winner is one of the fits that are tried. A search ends with nothing only if there are none.
+- The winner is one of the fits that are tried. A search ends with nothing only if there are none, or
+  if all of them cross the rim, and it records which.
 - A fit among the named figures can win only if none in open sky is 85% alike, and then every such
-  fit is in the running.
+  fit is in the running. Those that cross the rim are left out of both.
 - Each change is the best that's allowed, and the changes come to an end.
 - The find is no worse than the winner, and keeps clear if the winner did. Neither uses a star that
   the search was told is taken.
@@ -198,6 +200,7 @@ These are proved too.
 
 - **In a search:** the arithmetic for how alike a fit is and where a corner should fall. The claims
   share it with the code, so it's tested against a plain least-squares fit that shares none of it.
+  The claims share the bending too, and take it that it ends without a panic.
   Also that a search comes to an end, how tied changes are settled, and that the page gives the search
   the chart's stars and circles and shows its find.
 - **In the chart and its copies:** reading, writing and saving them, refusing a file, telling "there
@@ -243,12 +246,16 @@ keeps the old text in the browser under "atlas.unread", but the page can't bring
 - **The best match found** may not be the best there is. The search puts the two corners that are
   farthest apart on every pair of free stars that's 190 to 330 apart, in a sky that's 2,000 across.
   Each other corner in turn takes the nearest free star, if there's one within 45. Those are the
-  fits that it tries, and the best of them is the winner, apart from keeping clear (see below). A
-  figure is never mirrored.
+  fits that it tries, and the best of them is the winner, apart from the rim and keeping clear (see
+  below). A figure is never mirrored.
+- **The whole drawing has to be in the sky.** A fit is allowed only if every point of the drawing, once
+  it's bent over those stars, is within 1,000 of the sky's middle. The chart's rim is a little further
+  out, at 1,017, which leaves room for the ink. Only a search asks this, so a constellation that's
+  already saved, or comes from a copy, stays where it is.
 - **The winner's stars are then changed,** one at a time, to make the find that's shown and saved. A
   change gives any one corner a free star that isn't in the figure, from anywhere in the sky. It's
-  allowed if the two farthest corners' stars stay 190 to 330 apart, and if the figure still keeps
-  clear when the winner did. The best change is made (closest, then brightest) until none is better.
+  allowed if the two farthest corners' stars stay 190 to 330 apart, the drawing stays in the sky, and
+  the figure still keeps clear when the winner did. The best change is made (closest, then brightest) until none is better.
   A tie goes to the earlier corner, and then to the star with the lower number. Two stars are never
   changed at once.
 - **A new figure keeps clear of the named ones,** so that the chart can be read. Only if open sky has

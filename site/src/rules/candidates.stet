@@ -56,25 +56,28 @@ pub spec fn is_clear(first: StarId, second: StarId, corners: [Point], others: [C
   every other in others { other.center.distance(center) >= other.radius + radius }
 }
 
-// Open sky has a candidate that's 85% alike.
-pub spec fn has_good_open_sky(corners: [Point], taken: Set<StarId>, others: [Circle]) -> Bool {
+// Open sky has a candidate that's 85% alike, and doesn't cross the rim.
+pub spec fn has_good_open_sky(figure: Figure, taken: Set<StarId>, others: [Circle]) -> Bool {
   any stars: List<StarId> {
-    is_candidate(stars, corners, taken)
-      and is_clear(stars[0], stars[1], corners, others)
-      and likeness_of(corners, stars) >= 85
+    is_candidate(stars, figure.corners, taken)
+      and is_in_sky(stars, figure)
+      and is_clear(stars[0], stars[1], figure.corners, others)
+      and likeness_of(figure.corners, stars) >= 85
   }
 }
 
-// Candidates among the other constellations count only if open sky has no good one.
+// A candidate that crosses the rim never counts, and one among the other constellations counts only
+// if open sky has no good one.
 pub spec fn is_eligible(
   stars: [StarId],
-  corners: [Point],
+  figure: Figure,
   taken: Set<StarId>,
   others: [Circle],
 ) -> Bool {
-  is_candidate(stars, corners, taken)
-    and (is_clear(stars[0], stars[1], corners, others)
-      or not has_good_open_sky(corners, taken, others))
+  is_candidate(stars, figure.corners, taken)
+    and is_in_sky(stars, figure)
+    and (is_clear(stars[0], stars[1], figure.corners, others)
+      or not has_good_open_sky(figure, taken, others))
 }
 
 // These stars are no closer a fit than the winner, and if they're as close, they're no brighter.
@@ -89,19 +92,20 @@ pub spec fn cannot_beat(stars: [StarId], corners: [Point], winner: Match?) -> Bo
 }
 
 // What a change has to leave true: each corner has a free star of its own, the two widest are 190
-// to 330 apart, and the figure is clear of the circles that it has to avoid.
+// to 330 apart, and the figure is in the sky and clear of the circles that it has to avoid.
 pub spec fn is_allowed(
   stars: [StarId],
-  corners: [Point],
+  figure: Figure,
   taken: Set<StarId>,
   avoided: [Circle],
 ) -> Bool {
-  stars.size == corners.size
+  stars.size == figure.corners.size
     and stars.size >= 2
     and are_different(stars)
     and every star in stars { not taken.has(star) }
     and can_anchor(stars[0], stars[1], taken)
-    and is_clear(stars[0], stars[1], corners, avoided)
+    and is_clear(stars[0], stars[1], figure.corners, avoided)
+    and is_in_sky(stars, figure)
 }
 
 // Every corner but this one has the same star in both.
@@ -114,14 +118,14 @@ pub spec fn differ_only_at(corner: Int, stars: [StarId], others: [StarId]) -> Bo
 pub spec fn no_change_beats(
   stars: [StarId],
   best: Match,
-  corners: [Point],
+  figure: Figure,
   taken: Set<StarId>,
   avoided: [Circle],
 ) -> Bool {
-  every corner in 0..corners.size {
+  every corner in 0..figure.corners.size {
     every changed: List<StarId> {
-      if differ_only_at(corner, changed, stars) and is_allowed(changed, corners, taken, avoided) {
-        cannot_beat(changed, corners, best)
+      if differ_only_at(corner, changed, stars) and is_allowed(changed, figure, taken, avoided) {
+        cannot_beat(changed, figure.corners, best)
       }
     }
   }

@@ -1,4 +1,5 @@
 // What's engraved of a drawing, once it has been bent over its stars.
+import ./candidates { is_in_sky }
 import ./figure { Figure }
 import ./geometry { Circle, Point }
 import ./sky { StarId }
@@ -32,3 +33,11 @@ pub fn Inking.over(figure: Figure, stars: [StarId]) -> Inking {
 
 // Every stroke, with each ring as the single point that was tapped.
 pub fn Inking.strokes(self) -> List<List<Point>> { @paths + @rings.map(ring => [ring].list()) }
+
+// Corners may be all on one side of a drawing, so its stars don't say where the rest of it goes.
+// This bends the whole drawing, which is slow, so it's for a match that would otherwise be taken.
+pub fn stays_in_sky(figure: Figure, stars: [StarId]) -> Bool {
+  claim result == is_in_sky(stars, figure)
+
+  Inking.over(figure, stars).strokes().all(path => path.all(point => point.length() <= sky.radius))
+}

@@ -1,7 +1,9 @@
 // The README's rules, worked out the slow and obvious way. This shares no code with the search, its
-// claims or fit.stet, so that one slip can't change both.
+// claims or fit.stet, so that one slip can't change both. Only the bending is the page's own.
+import ./figure { Figure }
 import ./geometry { Circle, Point, Pose }
 import ./sky { StarId }
+import ./warp { Warp }
 
 fn middle(points: [Point]) -> Point {
   var total = Point {}
@@ -74,8 +76,14 @@ fn completed(take stars: List<StarId>, corners: [Point], free: [StarId]) -> List
   stars
 }
 
+pub fn is_in_sky(stars: [StarId], figure: Figure) -> Bool {
+  bent = Warp(figure.corners, stars.map(sky.position)).place_paths(figure.strokes)
+  bent.all(stroke => stroke.all(point => point.x.hypot(point.y) <= 1000.0))
+}
+
 // There's more than one only in a dead heat.
-pub fn winners(all: [Found]) -> List<Found> {
+pub fn winners(tried: [Found], figure: Figure) -> List<Found> {
+  all = tried.filter(it => is_in_sky(it.stars, figure))
   has_good_open_sky = all.any(it => it.is_clear and it.likeness >= 85)
   eligible = all.filter(it => it.is_clear or not has_good_open_sky)
   closest = eligible.map(it => it.likeness).max()
@@ -86,7 +94,8 @@ pub fn winners(all: [Found]) -> List<Found> {
 
 // Makes the best change until none is better. A tie goes to the earliest corner, and then to the
 // earliest of the free stars.
-pub fn polished(winner: Found, corners: [Point], free: [StarId], others: [Circle]) -> Found {
+pub fn polished(winner: Found, figure: Figure, free: [StarId], others: [Circle]) -> Found {
+  corners = figure.corners
   var best = copy winner
   loop {
     before = copy best.stars
@@ -96,7 +105,7 @@ pub fn polished(winner: Found, corners: [Point], free: [StarId], others: [Circle
         changed = measured(stars, corners, others)
         is_allowed = 190.0 <= width(stars) <= 330.0 and (changed.is_clear or not winner.is_clear)
         is_better = (changed.likeness, changed.brightness) > (best.likeness, best.brightness)
-        if is_allowed and is_better { best = changed }
+        if is_allowed and is_better and is_in_sky(stars, figure) { best = changed }
       }
     }
 

@@ -2,28 +2,30 @@
 // close and brighter. This changes a match's stars one at a time, for as long as that betters it.
 import ./anchors
 import ./candidates { cannot_beat, differ_only_at, is_allowed, no_change_beats }
+import ./figure { Figure }
 import ./fit { Fit }
 import ./geometry { Circle, Point }
+import ./inking
 import ./matches { Match, are_different, likeness_of }
 import ./sky { StarId }
 
 part proofs/polish
 
 // The match has to stay clear of all of `avoided`.
-pub fn polished(start: Match, corners: [Point], taken: Set<StarId>, avoided: [Circle]) -> Match {
-  proved require is_allowed(start.stars, corners, taken, avoided)
-  proved require start.likeness == likeness_of(corners, start.stars)
-  claim is_allowed(result.stars, corners, taken, avoided)
-  claim result.likeness == likeness_of(corners, result.stars)
-  claim cannot_beat(start.stars, corners, result)
-  claim no_change_beats(result.stars, result, corners, taken, avoided)
+pub fn polished(start: Match, figure: Figure, taken: Set<StarId>, avoided: [Circle]) -> Match {
+  proved require is_allowed(start.stars, figure, taken, avoided)
+  proved require start.likeness == likeness_of(figure.corners, start.stars)
+  claim is_allowed(result.stars, figure, taken, avoided)
+  claim result.likeness == likeness_of(figure.corners, result.stars)
+  claim cannot_beat(start.stars, figure.corners, result)
+  claim no_change_beats(result.stars, result, figure, taken, avoided)
   claim terminates
 
   var best = copy start
   loop {
-    decreases (100 - best.likeness, 100 * corners.size - best.brightness)
+    decreases (100 - best.likeness, 100 * figure.corners.size - best.brightness)
 
-    next = best_change(best, corners, taken, avoided)
+    next = best_change(best, figure, taken, avoided)
     if not next.beats(best) { return best }
     best = next
   }
@@ -31,25 +33,25 @@ pub fn polished(start: Match, corners: [Point], taken: Set<StarId>, avoided: [Ci
 
 // The closest and then the brightest match that's one change away, or this one if none is better.
 // A tie goes to the earliest corner, and then to the star with the lowest number.
-fn best_change(from: Match, corners: [Point], taken: Set<StarId>, avoided: [Circle]) -> Match {
-  proved require is_allowed(from.stars, corners, taken, avoided)
-  proved require from.likeness == likeness_of(corners, from.stars)
-  claim is_allowed(result.stars, corners, taken, avoided)
-  claim result.likeness == likeness_of(corners, result.stars)
+fn best_change(from: Match, figure: Figure, taken: Set<StarId>, avoided: [Circle]) -> Match {
+  proved require is_allowed(from.stars, figure, taken, avoided)
+  proved require from.likeness == likeness_of(figure.corners, from.stars)
+  claim is_allowed(result.stars, figure, taken, avoided)
+  claim result.likeness == likeness_of(figure.corners, result.stars)
   claim differ_once_at_most(result.stars, from.stars)
-  claim no_change_beats(from.stars, result, corners, taken, avoided)
+  claim no_change_beats(from.stars, result, figure, taken, avoided)
 
   var best = copy from
-  for corner in 0..corners.size {
-    invariant is_allowed(best.stars, corners, taken, avoided)
-    invariant best.likeness == likeness_of(corners, best.stars)
+  for corner in 0..figure.corners.size {
+    invariant is_allowed(best.stars, figure, taken, avoided)
+    invariant best.likeness == likeness_of(figure.corners, best.stars)
     invariant not from.beats(best)
     invariant differ_once_at_most(best.stars, from.stars)
     invariant every done in 0..corner {
-      has_tried(done, sky.star_count, from.stars, best, corners, taken, avoided)
+      has_tried(done, sky.star_count, from.stars, best, figure, taken, avoided)
     }
 
-    best = try_corner(corner, from.stars, best, corners, taken, avoided)
+    best = try_corner(corner, from.stars, best, figure, taken, avoided)
   }
 
   best
@@ -60,55 +62,59 @@ fn try_corner(
   corner: Int,
   from: [StarId],
   leader: Match,
-  corners: [Point],
+  figure: Figure,
   taken: Set<StarId>,
   avoided: [Circle],
 ) -> Match {
-  proved require 0 <= corner < corners.size and from.size == corners.size >= 2
+  proved require 0 <= corner < figure.corners.size and from.size == figure.corners.size >= 2
   claim identical(result, leader)
-    or (result.beats(leader) and is_change(corner, from, result, corners, taken, avoided))
-  claim has_tried(corner, sky.star_count, from, result, corners, taken, avoided)
+    or (result.beats(leader) and is_change(corner, from, result, figure, taken, avoided))
+  claim has_tried(corner, sky.star_count, from, result, figure, taken, avoided)
 
-  spread = fit.spread_of(corners)
-  earlier = Fit.of(corners[..corner], from[..corner].map(sky.position))
+  spread = fit.spread_of(figure.corners)
+  earlier = Fit.of(figure.corners[..corner], from[..corner].map(sky.position))
   var best = copy leader
   var stars = from.list()
   for star in 0..sky.star_count {
     invariant differ_only_at(corner, stars, from)
     invariant identical(best, leader)
-      or (best.beats(leader) and is_change(corner, from, best, corners, taken, avoided))
-    invariant has_tried(corner, star, from, best, corners, taken, avoided)
+      or (best.beats(leader) and is_change(corner, from, best, figure, taken, avoided))
+    invariant has_tried(corner, star, from, best, figure, taken, avoided)
 
     stars[corner] = star
     proof only_one_change(corner, stars, from)
 
     // Most stars are so far off that the later corners couldn't make up for it.
-    proof ends_no_better(corner, stars, from, corners)
-    if earlier.plus(corners[corner], sky.position(star)).best_likeness(spread) < best.likeness {
+    proof ends_no_better(corner, stars, from, figure.corners)
+    if earlier.plus(figure.corners[corner], sky.position(star)).best_likeness(spread)
+        < best.likeness {
       continue
     }
 
-    changed = allowed_match(stars, corners, taken, avoided) else continue
-    if changed.beats(best) { best = changed }
+    best = better_match(stars, best, figure, taken, avoided) else continue
   }
 
   best
 }
 
-fn allowed_match(
+// It's none unless these stars are allowed, and beat `best`.
+fn better_match(
   stars: [StarId],
-  corners: [Point],
+  best: Match,
+  figure: Figure,
   taken: Set<StarId>,
   avoided: [Circle],
 ) -> Match? {
-  proved require stars.size == corners.size >= 2
-  claim (result is not none) == is_allowed(stars, corners, taken, avoided)
+  proved require stars.size == figure.corners.size >= 2
+  claim (result is not none)
+    == (is_allowed(stars, figure, taken, avoided) and not cannot_beat(stars, figure.corners, best))
   claim if result is some(it) {
-    it.stars == stars and it.likeness == likeness_of(corners, stars)
+    it.stars == stars and it.likeness == likeness_of(figure.corners, stars)
   }
 
   if not anchors.is_good_width(stars[0], stars[1]) { return none }
-  if not anchors.keep_clear(stars[0], stars[1], corners, avoided) { return none }
+  if not anchors.keep_clear(stars[0], stars[1], figure.corners, avoided) { return none }
   if not are_different(stars) or stars.any(star => taken.has(star)) { return none }
-  Match(corners, stars)
+  changed = Match(figure.corners, stars)
+  if changed.beats(best) and inking.stays_in_sky(figure, stars) { changed } else { none }
 }

@@ -69,10 +69,10 @@ test "as the sky fills, a brighter star is passed over if it would make a figure
 // Any two stars make a perfect line. Either end could take either of the two that are a little
 // brighter, but those are too close together for both to be used.
 test "a tie goes to the earlier corner, and then to the star with the lower number" {
-  line = path([(0, 0), (9, 0)])
+  line = figure_of([path([(0, 0), (9, 0)])])
   free: List<StarId> = [1514, 1625, 2100, 2145]
   expect free.map(sky.brightness) == [2, 2, 1, 1]
   taken = Set.of(List.filled_by(sky.star_count, i => StarId(i)).filter(it => not free.has(it)))
-  expect polished(Match(line, [2100, 2145]), line, taken, []).stars == [1514, 2145]
-  expect polished(Match(line, [2145, 2100]), line, taken, []).stars == [1514, 2100]
+  expect polished(Match(line.corners, [2100, 2145]), line, taken, []).stars == [1514, 2145]
+  expect polished(Match(line.corners, [2145, 2100]), line, taken, []).stars == [1514, 2100]
 }

@@ -1,7 +1,7 @@
 // Searches the sky for a figure. Putting its two widest corners on a pair of stars settles its
 // position, size and turn, so the search tries every pair that's a suitable distance apart. Each
 // further corner then takes the nearest free star to where the corners so far say it should be.
-// Last, the winner is polished.
+// A fit that would cross the sky's rim is turned down. Last, the winner is polished.
 import ./anchors { is_good_width }
 import ./candidates {
   can_anchor, cannot_beat, is_allowed, is_candidate, is_clear, is_eligible, is_in_sky,
@@ -11,6 +11,7 @@ import ./figure { Figure }
 import ./fit { Fit }
 import ./free_stars { FreeStars }
 import ./geometry { Circle, Point, Pose }
+import ./inking
 import ./matches { Contest, Match, are_different, likeness_of }
 import ./polish
 import ./sky { StarId }
@@ -35,8 +36,12 @@ pub type Search {
   pub readonly tries: Int = 0,
   // The pair of stars that was tried last.
   pub readonly latest: (StarId, StarId)? = none,
+  // Whether a fit has been turned down for crossing the rim.
+  pub readonly has_met_rim: Bool = false,
 }
-  claim @figure.corners.size >= 2
+  claim if @has_met_rim {
+    any stars: List<StarId> { is_candidate(stars, @figure.corners, @free.taken) }
+  }
   // Every match has one star for each corner, and none of them belongs to a constellation.
   claim every entry in @contest.entries {
     entry.stars.size == @figure.corners.size
@@ -46,24 +51,25 @@ pub type Search {
   claim every entry in @contest.entries {
     entry.likeness == likeness_of(@figure.corners, entry.stars)
   }
-  // Only a candidate is entered, and in the first sweep only one that's in open sky.
+  // Only a candidate that's in the sky is entered, and in the first sweep only one in open sky.
   claim every entry in @contest.entries {
     is_candidate(entry.stars, @figure.corners, @free.taken)
+      and is_in_sky(entry.stars, @figure)
       and if @is_first_sweep {
         is_clear(entry.stars[0], entry.stars[1], @figure.corners, @others)
       }
   }
-  // Nothing that this sweep has passed could beat the leader.
+  // Nothing that this sweep has passed could take the lead.
   claim @swept <= sweep.size and every stars: List<StarId> {
     if is_candidate(stars, @figure.corners, @free.taken)
         and sweep[..@swept].has(stars[0])
         and (not @is_first_sweep or is_clear(stars[0], stars[1], @figure.corners, @others)) {
-      cannot_beat(stars, @figure.corners, @contest.leader)
+      @has_ruled_out(stars)
     }
   }
   // There's a second sweep only if it's needed, and always if it is.
   claim if not @is_first_sweep {
-    not candidates.has_good_open_sky(@figure.corners, @free.taken, @others)
+    not candidates.has_good_open_sky(@figure, @free.taken, @others)
   }
   claim if @is_first_sweep and @swept == sweep.size and not @others.is_empty() {
     @contest.leader is some(leader) and leader.likeness >= 85
@@ -83,12 +89,12 @@ pub fn Search.is_over(self) -> Bool { @swept >= sweep.size }
 pub fn Search.winner(self) -> Match? {
   require @is_over()
   claim if result is some(best) {
-    is_eligible(best.stars, @figure.corners, @free.taken, @others)
+    is_eligible(best.stars, @figure, @free.taken, @others)
       and best.likeness == likeness_of(@figure.corners, best.stars)
   }
 
   claim every stars: List<StarId> {
-    if is_eligible(stars, @figure.corners, @free.taken, @others) {
+    if is_eligible(stars, @figure, @free.taken, @others) {
       cannot_beat(stars, @figure.corners, result)
     }
   }
@@ -99,9 +105,16 @@ pub fn Search.winner(self) -> Match? {
       and every star in best.stars { not @free.taken.has(star) }
   }
 
-  // A child is never told that there are too few stars while the figure has somewhere to go.
+  // A child is never turned away while the figure has somewhere to go. The rim is to blame if there
+  // are stars for the figure, and otherwise there are too few.
   claim if result is none {
-    every stars: List<StarId> { not is_candidate(stars, @figure.corners, @free.taken) }
+    every stars: List<StarId> {
+      not (is_candidate(stars, @figure.corners, @free.taken) and is_in_sky(stars, @figure))
+    }
+  }
+
+  claim if result is none {
+    @has_met_rim == any stars: List<StarId> { is_candidate(stars, @figure.corners, @free.taken) }
   }
 
   proof sweep_misses_no_star()
@@ -121,14 +134,14 @@ pub fn Search.find(self) -> Match? {
       []
     }
 
-    is_allowed(best.stars, @figure.corners, @free.taken, avoided)
-      and no_change_beats(best.stars, best, @figure.corners, @free.taken, avoided)
+    is_allowed(best.stars, @figure, @free.taken, avoided)
+      and no_change_beats(best.stars, best, @figure, @free.taken, avoided)
       and best.likeness == likeness_of(@figure.corners, best.stars)
   }
 
   // The changes never cost a child a better fit that the search had found.
   claim every stars: List<StarId> {
-    if is_eligible(stars, @figure.corners, @free.taken, @others) {
+    if is_eligible(stars, @figure, @free.taken, @others) {
       cannot_beat(stars, @figure.corners, result)
     }
   }
@@ -144,7 +157,7 @@ pub fn Search.find(self) -> Match? {
 
   winner = try @winner()
   is_in_open_sky = anchors.keep_clear(winner.stars[0], winner.stars[1], @figure.corners, @others)
-  polish.polished(winner, @figure.corners, @free.taken, if is_in_open_sky { @others } else { [] })
+  polish.polished(winner, @figure, @free.taken, if is_in_open_sky { @others } else { [] })
 }
 
 // Does the part of the search that begins from the next `count` stars. However the search is cut
@@ -189,7 +202,9 @@ fn Search.try_from(edit self, first: StarId) {
     @tries += 1
     @latest = (first, second)
     stars = @follow(first, second, spread) else continue
-    @contest.enter(Match(@figure.corners, stars))
+    entry = Match(@figure.corners, stars)
+    if @contest.leader is some(leader) and not entry.beats(leader) { continue }
+    if inking.stays_in_sky(@figure, stars) { @contest.enter(entry) } else { @has_met_rim = true }
   }
 }
 

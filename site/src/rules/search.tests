@@ -1,5 +1,7 @@
 import random
+import ./choices { Choices }
 import ./helpers { figure_of, find_of, finished, leader_of, path }
+import ./limits
 import ./plain
 import ./samples { Sample }
 
@@ -18,14 +20,15 @@ fn search_among(free: [StarId], figure: Figure, others: [Circle]) -> Search {
 
 // The winner is the plain search's, and what's shown is that after every change that betters it.
 fn expect_plain_winner(free: [StarId], figure: Figure, others: [Circle]) {
-  winners = plain.winners(plain.fits(figure.corners, free, others))
+  tried = plain.fits(figure.corners, free, others)
+  winners = plain.winners(tried, figure)
   search = search_among(free, figure, others)
   match search.winner() {
-    none => expect winners == []
+    none => expect winners == [] and search.has_met_rim == not tried.is_empty()
     some(winner) => {
       start = plain.measured(winner.stars, figure.corners, others)
       expect winners.has(start) and is_same(winner, start)
-      expect is_same(find_of(search), plain.polished(start, figure.corners, free, others))
+      expect is_same(find_of(search), plain.polished(start, figure, free, others))
     }
   }
 }
@@ -64,6 +67,24 @@ test "any figure gets the plain search's winner, in any patch, among any constel
     radius: 20.0 + 130.0 * rng.float(),
   })
 
+  expect_plain_winner(free.sorted(), tracing.figure, others)
+}
+
+// The corners are a few of the stroke's points, so the rest of it may reach far beyond them.
+test "by the rim, any figure gets the plain search's winner, wherever its corners are" (seed: u32) {
+  var rng = random.new(seed)
+  stroke = path(List.filled_by(3 + rng.below(4), _ => (rng.below(12), rng.below(12))))
+  chosen = stroke[..2 + rng.below(2)]
+  if limits.broken_by(chosen, max(figure.bounds_of([stroke]).longer_side(), 1.0)) is not none {
+    return
+  }
+
+  tracing = figure.trace([stroke], 1.0, chosen: Choices(chosen)) else return
+  center = geometry.polar(850.0 + 250.0 * rng.float(), 7.0 * rng.float())
+  var free = every_star.filter(star => sky.position(star).distance(center) < 260.0)
+  rng.shuffle(edit free)
+  free.truncate(3 + rng.below(20))
+  others = List.filled_by(rng.below(2), _ => Circle { center: center * 0.6, radius: 250.0 })
   expect_plain_winner(free.sorted(), tracing.figure, others)
 }
 

@@ -1,7 +1,10 @@
 import test_tabs { BrowserTab, becomes_true, css, wait }
-import ../rules/atlas { Constellation }
+import ../rules/atlas { Atlas, Constellation }
+import ../rules/drawing { Drawing }
 import ../rules/geometry { Point }
 import ../rules/helpers { box }
+import ../rules/matches { Match }
+import ../rules/plain
 import ../rules/sky
 import ../steps {
   Sight, advice, atlas_of, choose_copy, draw, find_and_name, find_it, kite, name_it, next_frame,
@@ -251,4 +254,17 @@ test "a copy that the browser can't keep is refused, and a change that's unsaved
   tab.set_storage_full(false)
   choose_copy(tab, first_copy())
   expect saved_names(tab) == [name, "The Cat"]
+}
+
+test "a figure that crosses the rim stays where it is, whether it was saved or comes from a copy" {
+  set_time_limit(120s)
+  var drawn = helpers.with_stroke(Drawing(), helpers.house)
+  for ring in helpers.house[..3] { drawn = helpers.with_gesture(drawn, [ring]) }
+  house = helpers.traced(drawn).figure
+  expect not plain.is_in_sky([19, 2], house)
+  var old_chart = Atlas()
+  expect old_chart.add(Constellation("House", house, Match(house.corners, [19, 2])))
+  tab = open_with(each(old_chart, Atlas()), chart_address)
+  if plates(tab).is_empty() { choose_copy(tab, json.encode(old_chart)) }
+  expect plates(tab) == ["House"] and save_copy(tab) == json.encode(old_chart)
 }

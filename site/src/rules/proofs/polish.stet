@@ -12,13 +12,13 @@ spec fn is_change(
   corner: Int,
   from: [StarId],
   changed: Match,
-  corners: [Point],
+  figure: Figure,
   taken: Set<StarId>,
   avoided: [Circle],
 ) -> Bool {
   differ_only_at(corner, changed.stars, from)
-    and is_allowed(changed.stars, corners, taken, avoided)
-    and changed.likeness == likeness_of(corners, changed.stars)
+    and is_allowed(changed.stars, figure, taken, avoided)
+    and changed.likeness == likeness_of(figure.corners, changed.stars)
 }
 
 // Giving this corner one of the first `count` stars can't beat `best`.
@@ -27,7 +27,7 @@ spec fn has_tried(
   count: Int,
   from: [StarId],
   best: Match,
-  corners: [Point],
+  figure: Figure,
   taken: Set<StarId>,
   avoided: [Circle],
 ) -> Bool {
@@ -36,8 +36,8 @@ spec fn has_tried(
   every changed: List<StarId> {
     if differ_only_at(corner, changed, from)
         and changed[corner] < count
-        and is_allowed(changed, corners, taken, avoided) {
-      cannot_beat(changed, corners, best)
+        and is_allowed(changed, figure, taken, avoided) {
+      cannot_beat(changed, figure.corners, best)
     }
   }
 }

@@ -27,14 +27,23 @@ proof fn sweep_misses_no_star() {
   prove is_sweep_whole
 }
 
-// No candidate that begins with `first`, and then one of the first `count` stars, beats the leader.
+// These stars can't beat the leader, or they cross the rim and the search knows that some do.
+spec fn Search.has_ruled_out(self, stars: [StarId]) -> Bool {
+  require stars.size == @figure.corners.size
+
+  cannot_beat(stars, @figure.corners, @contest.leader)
+    or (@has_met_rim and not is_in_sky(stars, @figure))
+}
+
+// No candidate that begins with `first`, and then one of the first `count` stars, could take the
+// lead.
 spec fn Search.has_tried(self, first: StarId, count: Int) -> Bool {
   every stars: List<StarId> {
     if is_candidate(stars, @figure.corners, @free.taken)
         and stars[0] == first
         and stars[1] < count
         and (not @is_first_sweep or is_clear(stars[0], stars[1], @figure.corners, @others)) {
-      cannot_beat(stars, @figure.corners, @contest.leader)
+      @has_ruled_out(stars)
     }
   }
 }
