@@ -251,7 +251,9 @@ keeps the old text in the browser under "atlas.unread", but the page can't bring
 - **The whole drawing has to be in the sky.** A fit is allowed only if every point of the drawing, once
   it's bent over those stars, is within 1,000 of the sky's middle. The chart's rim is a little further
   out, at 1,017, which leaves room for the ink. Only a search asks this, so a constellation that's
-  already saved, or comes from a copy, stays where it is.
+  already saved, or comes from a copy, stays where it is. If there are fits but none is allowed, the
+  advice says that part of it would be outside the sky, until the drawing or the chart changes. If
+  there are no fits at all, a notice says that too few stars are left.
 - **The winner's stars are then changed,** one at a time, to make the find that's shown and saved. A
   change gives any one corner a free star that isn't in the figure, from anywhere in the sky. It's
   allowed if the two farthest corners' stars stay 190 to 330 apart, the drawing stays in the sky, and

@@ -40,6 +40,15 @@ pub live is_drawing = @phase is :drawing
 // It outlasts a search that has to be run again.
 pub var typed_name = ""
 
+// Whether the last search had stars for the drawing, but none that would keep it in the sky.
+pub var is_off_sky = false
+
+task forget_off_sky {
+  restart on sketch.tracing, library.current
+
+  @is_off_sky = false
+}
+
 var view_before = lookout.home
 
 pub fn begin() {
@@ -90,7 +99,11 @@ action look_for(tracing: Tracing) {
   var seeker = Search(tracing.figure, library.current.taken(), others)
   await sweep(edit seeker, tracing)
   best = seeker.find() else {
-    toasts.show("Too few stars are left for that. Try fewer corners, or let a constellation go.")
+    @is_off_sky = seeker.has_met_rim
+    if not @is_off_sky {
+      toasts.show("Too few stars are left for that. Try fewer corners, or let a constellation go.")
+    }
+
     return back_to_drawing()
   }
 

@@ -1,4 +1,5 @@
 import test_tabs { BrowserTab, becomes_true, css, wait }
+import ../rules/anchors
 import ../rules/artwork { Artwork }
 import ../rules/atlas { Atlas, Constellation }
 import ../rules/geometry { Pose }
@@ -113,16 +114,20 @@ test "if the browser can't save a constellation, the page says so, and shows it 
   expect tab.is_visible("Star chart 1") and saved_names(tab) == []
 }
 
-test "when nearly every star is taken, the page says so and gives back the drawing" {
-  set_time_limit(120s)
-  dots = figure_of(List.filled_by(14, i => path([(i % 4, i / 4)])))
+// Constellations that take all of these stars.
+fn atlas_on(taken: [StarId]) -> Atlas {
   var full = Atlas()
-  for first in 0..sky.star_count - 14 by 14 {
-    stars = List.filled_by(14, i => StarId(first + i))
+  for stars in taken.chunks(14) {
+    dots = figure_of(List.filled_by(stars.size, i => path([(i % 4, i / 4)])))
     expect full.add(Constellation("Dots", dots, Match(dots.corners, stars)))
   }
 
-  tab = open_with(full, "/")
+  full
+}
+
+test "when nearly every star is taken, the page says so and gives back the drawing" {
+  set_time_limit(120s)
+  tab = open_with(atlas_on(List.filled_by(sky.star_count - 10, i => StarId(i))), "/")
   tab.click("Cat")
   tab.click("Find it in the stars")
   expect becomes_true(30s, () => advice(tab).starts_with("14 corners"))
@@ -179,4 +184,28 @@ test "a house that has corners on one side only is whole on the chart" {
     expect steps.colors_near(tab, chart.to_canvas.place(outline[i]), canvas: chart.canvas)
       .any(color => color.g < 170)
   }
+}
+
+test "a drawing that would cross the rim on the only stars left is told so, until it's changed" {
+  set_time_limit(180s)
+  tab = open_with(atlas_on(all_but_two_by_the_rim()), "/")
+
+  // Its corners are the ends of the bar, so either way up, one end of the post sticks out.
+  draw(tab, [(490, 320), (790, 320)])
+  draw(tab, [(640, 120), (640, 520)])
+  tab.click("Corners")
+  for ring in [(640, 120), (640, 520)] { draw(tab, [ring]) }
+  tab.click("Find it in the stars")
+  expect becomes_true(30s, () => advice(tab).starts_with("2 corners"))
+  expect advice(tab).contains("part of it would be outside the sky") and steps.notices(tab) == []
+  tab.click("Undo")
+  expect advice(tab).starts_with("3 corners. Tap a ring")
+}
+
+fn all_but_two_by_the_rim() -> List<StarId> {
+  every_star = List.filled_by(sky.star_count, i => StarId(i))
+  outer = every_star.filter(star => sky.position(star).length() > 970.0)
+  second =
+    outer.first_where(star => anchors.is_good_width(outer[0], star)) else panic("there's one")
+  every_star.filter(star => star != outer[0] and star != second)
 }

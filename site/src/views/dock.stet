@@ -10,7 +10,7 @@ import ./name_field { NameField }
 
 pub view Dock() {
   <section class="dock" aria-label="Controls" tabindex="-1">
-    <p role="status" class.refused={@is_refused}>{@advice}</p>
+    <p role="status" class.refused={@is_refused or hunt.is_off_sky}>{@advice}</p>
     match hunt.phase {
       :drawing => <Drawing/>
       :searching(progress) => <Searching progress={progress}/>
@@ -32,7 +32,12 @@ live is_refused = lookout.tool == :corners and sketch.refusal is not none
 const gestures = "Tap a ring to remove it, or the drawing to add one. "
   + "Drag a ring to move it, or onto another to join or part them."
 
-live drawing_advice = if lookout.tool == :corners and sketch.tracing is some(tracing) {
+const off_sky = "On the stars that are left, part of it would be outside the sky. "
+  + "Let a constellation go, or try other corners."
+
+live drawing_advice = if hunt.is_off_sky and not @is_refused and sketch.tracing is some(tracing) {
+  "{tracing.figure.corners.size} corners. {off_sky}"
+} else if lookout.tool == :corners and sketch.tracing is some(tracing) {
   "{tracing.figure.corners.size} corners. {sketch.refusal?.reason else gestures}"
 } else if sketch.is_out_of_ink {
   "The pen has run dry. Undo a stroke, or find what you have."
