@@ -268,3 +268,32 @@ test "a figure that crosses the rim stays where it is, whether it was saved or c
   if plates(tab).is_empty() { choose_copy(tab, json.encode(old_chart)) }
   expect plates(tab) == ["House"] and save_copy(tab) == json.encode(old_chart)
 }
+
+test "the notice names what was left out, and what to let go to have it" {
+  set_time_limit(120s)
+  tab = open_with(atlas_of(["Kettle"]), chart_address)
+  carried = json.encode(atlas_of(["Teapot", "Cat"]))
+  choose_copy(tab, carried)
+  expect notices(tab) == [
+    "1 constellation was added. 1 was left out, because another constellation has some of its stars."
+      + " Teapot was left out because Kettle has some of its stars.",
+  ]
+
+  tab.click("Let Kettle go")
+  choose_copy(tab, carried)
+  expect plates(tab) == ["Cat", "Teapot"]
+}
+
+test "a kite that has stars of two constellations is told of both" {
+  set_time_limit(120s)
+  found = steps.kite_in(Atlas())
+  stolen = [341, 2133] + found.stars[2..].map(it => Int(it))
+  entry = json.encode(found).replace(json.encode(found.stars), json.encode(stolen))
+  tab = open_with(atlas_of(["Teapot", "Cat"]), chart_address)
+  choose_copy(tab, `{"constellations":[` + entry + "]}")
+  expect plates(tab) == ["Teapot", "Cat"]
+  expect notices(tab) == [
+    "0 constellations were added. 1 was left out, because another constellation has some of its stars."
+      + " Kite was left out because Teapot and Cat have some of its stars.",
+  ]
+}
