@@ -1,3 +1,4 @@
+import random
 import test_tabs { BrowserTab, becomes_true, css, wait }
 import ../rules/atlas { Atlas, Constellation }
 import ../rules/drawing { Drawing }
@@ -5,6 +6,7 @@ import ../rules/geometry { Point }
 import ../rules/helpers { box }
 import ../rules/matches { Match }
 import ../rules/plain
+import ../rules/rescue
 import ../rules/sky
 import ../steps {
   Sight, advice, atlas_of, choose_copy, draw, find_and_name, find_it, kite, name_it, next_frame,
@@ -296,4 +298,42 @@ test "a kite that has stars of two constellations is told of both" {
     "0 constellations were added. 1 was left out, because another constellation has some of its stars."
       + " Kite was left out because Teapot and Cat have some of its stars.",
   ]
+}
+
+// These have three of the same 45 stars each, so that many of them clash.
+fn random_triangles(edit rng: random.Rng, prefix: Str, count: Int) -> List<Constellation> {
+  figure = steps.triangles(["Any"]).constellations[0].figure
+  pool = List.filled_by(45, i => sky.StarId(i))
+  List.filled_by(
+    count,
+    i => Constellation("{prefix}{i}x", figure, Match(figure.corners, rng.sample(pool, 3))),
+  )
+}
+
+// The line about each names it and then its stars' holders, on the chart as it ends up. So one that
+// was added from later in the file counts too.
+test "whatever the charts, the notice names the first ten left out, each with all of its holders" {
+  set_time_limit(120s)
+  var rng = random.new(each(0..3))
+  own = rescue.onto(Atlas(), random_triangles(edit rng, "Own", 6).map(it => some(it))).atlas
+  tab = open_with(own, chart_address)
+  for count in [4, 11, 12, 13, 14, 30] {
+    tab.store(:local, "atlas", json.encode(own))
+    carried = random_triangles(edit rng, "New", count)
+    choose_copy(tab, `{"constellations":` + json.encode(carried) + "}")
+    chart = saved_atlas(tab).constellations
+    missing = carried.filter(it => not chart.has(it))
+    var expected = List<Text>()
+    for lost in missing[..min(missing.size, 10)] {
+      holders = chart.filter(other => other.stars.any(star => lost.stars.has(star)))
+      expected.extend(([lost] + holders).map(it => Text(it.name)))
+    }
+
+    [notice] = notices(tab) else panic("there's one notice")
+    words = notice.replace(",", "").words().list()
+    expect words.filter(it => it.ends_with("x")).map(it => Text(it)) == expected
+    expect notice.contains(" more ") == (missing.size > 10)
+    expect missing.size <= 10 or notice.contains(". {missing.size - 10} more ")
+    steps.dismiss_notices(tab)
+  }
 }
