@@ -98,7 +98,9 @@ nothing. Both buttons work by keyboard, fit a phone either way up, and aren't pr
 - Nothing in a copy is left out unless the page says so.
 
 A notice says how many were added, and how many were left out for each of these reasons. If any was
-left out, it stays until it's dismissed.
+left out, it stays until it's dismissed. It also names the first ten that were left out for a taken
+star, in the file's order, and counts the rest. With each it names every constellation that now has one
+of its stars, even one that was added from later in the file.
 
 | A constellation is left out if | Which means |
 |-|-|
@@ -108,7 +110,8 @@ left out, it stays until it's dismissed.
 
 **No star belongs to two constellations, even after adding.** Two browsers know nothing of each
 other, so they may well use the same star, and the same idea on an empty chart always does. The
-newcomer isn't moved to other stars. To have it instead, let the other go and add the copy again.
+newcomer isn't moved to other stars. To have it instead, let go those that the notice names as having
+its stars, and add the copy again.
 
 A whole file is refused, with the reason, if it's over 10 MB, can't be opened, is empty, isn't a
 chart, is a chart that's cut short or broken, or has no constellations.
@@ -179,6 +182,9 @@ These are proved too.
 - Each constellation that could be read, from a copy or a damaged chart, is kept in its order, unless
   it shares a star with one that's on the chart by then.
 - Every one that's left out is counted, and those that couldn't be read have a count of their own.
+- Each that could be read is either on the chart or listed as left out for a taken star. One that's
+  listed isn't on the chart, and another that is has one of its stars.
+- The holders that are found for it are exactly the constellations that have one of its stars.
 - A chart's constellations, added to an empty chart, give that chart.
 
 **Of a drawing:**
@@ -203,8 +209,8 @@ These are proved too.
   The claims share the bending too, and take it that it ends without a panic.
   Also that a search comes to an end, how tied changes are settled, and that the page gives the search
   the chart's stars and circles and shows its find.
-- **In the chart and its copies:** reading, writing and saving them, refusing a file, telling "there
-  already" from "stars taken", and the notices. So no proof says that damage is noticed, and some
+- **In the chart and its copies:** reading, writing and saving them, refusing a file, the order of
+  those that are listed, and the notices, including the warning of a change that wasn't kept. So no proof says that damage is noticed, and some
   isn't. A constellation that has lost a coordinate, or has the number of a wrong star, can be read as
   if it were sound (see REVIEWS.md).
 - **In a drawing:** the code that measures its side, takes over the page's corners and scales them to

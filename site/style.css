@@ -27,7 +27,19 @@
 }
 
 .toast { pointer-events: auto }
-.toast > span { max-height: 100%; overflow-y: auto; overflow-wrap: anywhere }
+.toast > span { max-height: 100%; overflow-y: auto; overflow-wrap: anywhere; white-space: pre-line }
+
+/* On a phone a notice is as wide as the plates, so it leaves some of them in reach below it. */
+@media (width < 660px) {
+  .toast { max-height: max(50dvh, 13rem) }
+}
+
+/* A warning may list many names, so it's wider where there's room. */
+@media (width >= 900px) {
+  .toasts:popover-open { width: 36rem; justify-items: end }
+  .toast { width: 21rem }
+  .toast[data-kind=warning] { width: fit-content; min-width: 21rem }
+}
 
 /* Here the chart's buttons take two rows, and a notice mustn't cover them. */
 @media (width < 660px) {

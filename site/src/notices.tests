@@ -167,3 +167,31 @@ test "no notice passes on a name's controls of direction, though the name keeps 
 
   for control in controls.chars { expect not told.join(" ").contains("{control}") }
 }
+
+test "the notice of a copy's many long names scrolls, and leaves an Undo in sight" {
+  set_time_limit(120s)
+  tab = open_with(triangles(long_names("W")), chart_address)
+  choose_copy(tab, json.encode(triangles(long_names("M"))))
+  expect notices(tab)[0].ends_with(" 2 more were left out for the same reason.")
+  tab.resize(375, 667)
+  notice = tab.bounding_box(css(".toast"))
+  expect notice.y + notice.height < 500.0
+  tab.press_in(css(`li:first-child [aria-label^="Let"]`), "enter")
+  expect notices(tab).size == 2
+  expect_notices_fit_anywhere(tab)
+}
+
+test "in a large window, a copy's notice has room for ten ordinary names" {
+  set_time_limit(120s)
+  own = triangles(List.filled_by(12, i => Name("The Teapot {i}")))
+  tab = open_with(own, chart_address)
+  choose_copy(tab, json.encode(triangles(List.filled_by(12, i => Name("The Little Whale {i}")))))
+  expect notices(tab)[0].contains("The Little Whale 9 was left out because The Teapot 9 has")
+
+  // Words that had to scroll would fill the height that notices have.
+  expect tab.bounding_box(css(".toast")).height < tab.bounding_box(css(".toasts")).height - 40.0
+}
+
+fn long_names(letter: Str) -> List<Name> {
+  List.filled_by(12, i => Name("{letter.repeat(38)}{10 + i}"))
+}

@@ -69,6 +69,17 @@ pub fn Atlas.taken(self) -> Set<StarId> {
   Set.of(@constellations.flat_map(it => it.stars))
 }
 
+// The constellations that have any of these stars, in the atlas's order.
+pub fn Atlas.holders_of(self, stars: [StarId]) -> List<Constellation> {
+  claim every it in @constellations {
+    result.has(it) == any star in stars { it.stars.has(star) }
+  }
+
+  claim every it in result { @constellations.has(it) }
+
+  @constellations.filter(it => stars.any(star => it.stars.has(star)))
+}
+
 // Returns false if one of its stars is taken, as it may have been in another tab.
 pub fn Atlas.add(edit self, newcomer: Constellation) -> Bool {
   claim result == every other in old @constellations {

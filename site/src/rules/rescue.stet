@@ -5,7 +5,8 @@ import ./atlas { Atlas, Constellation }
 // Why a constellation was left out.
 pub type Omission = damaged | already_there | stars_taken
 
-pub data Rescue { atlas: Atlas, left_out: List<Omission> }
+// `blocked` has those that were left out for a taken star, in their order.
+pub data Rescue { atlas: Atlas, left_out: List<Omission>, blocked: List<Constellation> }
 
 // A saved atlas, with each constellation still as text.
 data Listed { constellations: List<RawJson> }
@@ -36,6 +37,11 @@ spec fn kept_of(start: [Constellation], entries: [Constellation?], count: Int) -
 
 spec fn are_apart(a: Constellation, b: Constellation) -> Bool {
   every star in a.stars { not b.stars.has(star) }
+}
+
+// It isn't on the chart, and another that is has one of its stars.
+spec fn is_blocked(newcomer: Constellation, chart: [Constellation]) -> Bool {
+  not chart.has(newcomer) and any other in chart { not are_apart(other, newcomer) }
 }
 
 // This entry shares no star with any other that's sound, nor with one that was there to `start`
@@ -81,8 +87,21 @@ pub fn onto(start: Atlas, entries: [Constellation?]) -> Rescue {
     result.left_out.is_empty()
   }
 
+  // Each sound entry is on the atlas or is listed as blocked, and one that's listed really is.
+  claim result.blocked.size == result.left_out.count(it => it == :stars_taken)
+  claim every entry in entries {
+    if entry is some(sound) {
+      result.atlas.constellations.has(sound) or result.blocked.has(sound)
+    }
+  }
+
+  claim every it in result.blocked {
+    entries.has(it) and is_blocked(it, result.atlas.constellations)
+  }
+
   var kept = start
   var left_out = List<Omission>()
+  var blocked = List<Constellation>()
   for done, entry in entries {
     invariant kept.constellations == kept_of(own, entries, done)
     invariant every it in kept.constellations {
@@ -97,15 +116,23 @@ pub fn onto(start: Atlas, entries: [Constellation?]) -> Rescue {
     invariant left_out.is_empty()
       or any i in 0..done { entries[i] is none or not stands_alone(i, own, entries) }
 
+    invariant every i in 0..done {
+      if entries[i] is some(it) { kept.constellations.has(it) or blocked.has(it) }
+    }
+
+    invariant every it in blocked { entries.has(it) and is_blocked(it, kept.constellations) }
+
     if entry is some(sound) {
       if kept.add(sound) { continue }
-      left_out.push(if kept.constellations.has(sound) { :already_there } else { :stars_taken })
+      is_there = kept.constellations.has(sound)
+      left_out.push(if is_there { :already_there } else { :stars_taken })
+      if not is_there { blocked.push(sound) }
     } else {
       left_out.push(:damaged)
     }
   }
 
-  Rescue { atlas: kept, left_out }
+  Rescue { atlas: kept, left_out, blocked }
 }
 
 // An atlas's constellations, put onto an empty one, give that atlas.

@@ -29,4 +29,5 @@ test "entries go after an atlas's own, and each that's left out has its reason" 
   expect rescued.atlas.constellations == [own, namesake, last]
   expect rescued.left_out
     == [:already_there, :damaged, :stars_taken, :stars_taken, :stars_taken, :already_there]
+  expect rescued.blocked == [renamed, thief, later_thief]
 }

@@ -2,9 +2,13 @@
 import browser
 import json
 import widgets/toasts
+import ../rules/atlas { Atlas, Constellation }
 import ../rules/copies { Refusal }
-import ../rules/rescue { Omission }
+import ../rules/rescue { Omission, Rescue }
 import ./library
+
+// A notice names this many of those that are left out for a taken star, and counts the rest.
+const max_named = 10
 
 pub fn save() {
   Files.download(File([json.encode(library.current)], "star-chart.json", type: "application/json"))
@@ -21,14 +25,14 @@ pub action add_from(file: File) {
 fn add_or_refuse(file: File) {
   copies.check_size(Files.size(file))
   entries = copies.read(await Files.read_bytes(file) else fail Refusal.unopened)
-  left_out = library.add_all(entries) else fail Refusal.no_room
-  notice = report(entries.size - left_out.size, left_out)
+  outcome = library.add_all(entries) else fail Refusal.no_room
+  notice = report(entries.size - outcome.left_out.size, outcome)
 
   // A large copy takes seconds to paint, which would use up the notice's time.
   await next_draw()
 
   // A child who missed a loss might throw the copy away, so that stays until it's dismissed.
-  if left_out.is_empty() {
+  if outcome.left_out.is_empty() {
     toasts.show(notice, kind: :success, duration: 10s)
   } else {
     toasts.show(notice, kind: :warning, duration: 0s)
@@ -45,16 +49,35 @@ table reason_for(refusal: Refusal) -> Str {
   :no_room           => "This browser can't keep that copy. It may be full."
 }
 
-fn report(added: Int, left_out: [Omission]) -> Text {
+fn report(added: Int, outcome: Rescue) -> Text {
   var notice = "{added.with_noun("constellation was", "constellations were")} added."
   for omission in Omission.all {
-    count = left_out.count(it => it == omission)
+    count = outcome.left_out.count(it => it == omission)
     if count > 0 {
       notice.add(" {count.with_commas()} {what_became_of(omission, count)}")
     }
   }
 
+  named = outcome.blocked[..min(outcome.blocked.size, max_named)]
+  for newcomer in named { notice.add("\n{who_blocked(newcomer, outcome.atlas)}") }
+  rest = outcome.blocked.size - named.size
+  if rest > 0 {
+    notice.add("\n{rest.with_noun("more was", "more were")} left out for the same reason.")
+  }
+
   notice
+}
+
+// It goes by the chart as it ends up, since one from later in the file may have a star too.
+fn who_blocked(newcomer: Constellation, chart: Atlas) -> Text {
+  var holders = chart.holders_of(newcomer.stars).map(holder => {
+    name = atlas.mention(holder.name)
+    if holder.name == newcomer.name { "another called {name}" } else { name }
+  })
+
+  last = holders.pop() else panic("a blocked constellation has a star that's held")
+  have = if holders.is_empty() { "{last} has" } else { "{holders.join(", ")} and {last} have" }
+  "{atlas.mention(newcomer.name)} was left out because {have} some of its stars."
 }
 
 table what_became_of(omission: Omission, count: Int) -> Str {

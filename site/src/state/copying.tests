@@ -186,7 +186,8 @@ test "a newcomer never takes a star, and can be added once the other has been le
   expect notices(tab) == [
     "1 constellation was added. 2 couldn't be read, so they were left out."
       + " 1 was left out, because it's on your chart already."
-      + " 1 was left out, because another constellation has some of its stars.",
+      + " 1 was left out, because another constellation has some of its stars."
+      + " Kettle was left out because Pot has some of its stars.",
   ]
 
   tab.click("Dismiss")
@@ -206,6 +207,8 @@ test "a damaged chart is replaced only by a copy that adds something, and is the
   choose_copy(tab, first_copy())
   expect notices(tab).has(
     "0 constellations were added. 2 were left out, because other constellations have some of their stars."
+      + " The Teapot was left out because Pot has some of its stars."
+      + " The Cat was left out because Puss has some of its stars."
   )
   expect tab.stored(:local, "atlas") == damaged
   choose_copy(tab, json.encode(atlas_of(["Pot", "Puss", "Ship"])))
@@ -336,4 +339,12 @@ test "whatever the charts, the notice names the first ten left out, each with al
     expect missing.size <= 10 or notice.contains(". {missing.size - 10} more ")
     steps.dismiss_notices(tab)
   }
+}
+
+test "a namesake that holds a star is told apart, and three holders make a list" {
+  own = steps.triangles(["Hat", "Fin", "Cap"])
+  tab = open_with(own, chart_address)
+  choose_copy(tab, json.encode(steps.triangles(["Fin"])).replace("[11,12,13]", "[17,11,14]"))
+  expect notices(tab)[0]
+    .ends_with(" Fin was left out because Hat, another called Fin and Cap have some of its stars.")
 }

@@ -3,7 +3,7 @@ import storage
 import widgets/toasts
 import ../rules/artwork { Artwork }
 import ../rules/atlas { Atlas, Constellation, Name }
-import ../rules/rescue { Omission, Rescue }
+import ../rules/rescue { Rescue }
 
 const saved_key = "atlas"
 
@@ -97,20 +97,20 @@ pub fn add(constellation: Constellation) -> Bool { change(it => it.add(constella
 
 // Adds those that it can, and gives the reason for each of the rest. A damaged one is none. If the
 // browser can't keep them, this adds nothing and gives none.
-pub fn add_all(newcomers: [Constellation?]) -> List<Omission>? {
+pub fn add_all(newcomers: [Constellation?]) -> Rescue? {
   // With nothing to add, even a damaged chart stays as it's saved.
   check_for_damage()
   trial = rescue.onto(@current, newcomers)
-  if trial.left_out.size == newcomers.size { return trial.left_out }
+  if trial.left_out.size == newcomers.size { return trial }
 
-  (added, left_out) = try_change(it => {
+  (added, outcome) = try_change(it => {
     own = it.constellations.size
     joined = rescue.onto(it, newcomers)
     it = joined.atlas
-    (it.constellations[own..].list(), joined.left_out)
+    (it.constellations[own..].list(), joined)
   })
 
-  if not @saved.has_failed { return left_out }
+  if not @saved.has_failed { return outcome }
 
   // The slot holds on to what it couldn't save, which would make every later save fail too.
   try_change(it => {
