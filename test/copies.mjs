@@ -84,6 +84,13 @@ await withPage(async page => {
 
   assert.match(await add(`{"constellations":[${"0,".repeat(5_000_000)}0]}`), /5,000,001 couldn't be read/);
 
+  // This is as many as a file has room for, and each has a star of both the Teapot and the Cat.
+  const ends = [{ x: -500, y: 0 }, { x: 500, y: 0 }];
+  const thief = { name: "A", figure: { strokes: [], corners: ends, lines: [] }, stars: [341, 2133] };
+  const thieves = await add(JSON.stringify({ constellations: Array(90_000).fill(thief) }));
+  assert.equal(thieves.match(/^A was left out because Teapot 1 and Cat 2 have/gm).length, 10);
+  assert.match(thieves, /^89,990 more were left out/m);
+
   // A copy that's too much for the browser leaves no trace, and doesn't stop the next save.
   assert.match(await add(fullCopy(185)), /^This browser can't keep/);
   assert.deepEqual([await texts("h3"), await stored()], [["Teapot 1", "Cat 2"], kept]);

@@ -198,8 +198,10 @@ test "a drawing that would cross the rim on the only stars left is told so, unti
   tab.click("Find it in the stars")
   expect becomes_true(30s, () => advice(tab).starts_with("2 corners"))
   expect advice(tab).contains("part of it would be outside the sky") and steps.notices(tab) == []
+  tab.resize(375, 667)
+  dock = tab.bounding_box(css(".dock"))
   tab.click("Undo")
-  expect advice(tab).starts_with("3 corners. Tap a ring")
+  expect advice(tab).starts_with("3 corners. Tap a ring") and tab.bounding_box(css(".dock")) == dock
 }
 
 fn all_but_two_by_the_rim() -> List<StarId> {
