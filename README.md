@@ -8,7 +8,7 @@ It's written in Stet, whose pages are experimental. It has only been tried in Ch
 
     stet run --watch      # serves it at http://127.0.0.1:8080
     stet test             # needs Node 22.15 or later, and Chromium
-    stet test --scripts   # also reads the built page's pixels, prints it, runs its pen dry and adds copies
+    stet test --scripts   # also reads the built page's pixels, taps and prints it, runs its pen dry and adds copies
     stet prove            # proves the claims
     stet release          # writes the site to site/dist
 
@@ -147,8 +147,8 @@ warning says that instead. A copy that can't be kept is refused, with a notice o
 ## The rules that it keeps
 
 A search has two steps. It tries the figure all over the sky, and the best of those fits that leave
-the whole drawing in the sky is **the winner**. Then it changes the winner's stars, one at a time, to make **the find** that's shown. The
-next section says which fits it tries, and which changes are allowed.
+the whole drawing in the sky is **the winner**. Then it changes the winner's stars, one at a time, to
+make **the find** that's shown. The next section says which fits it tries, and which changes are allowed.
 
 | Rule | How it's kept |
 |-|-|
@@ -156,7 +156,7 @@ next section says which fits it tries, and which changes are allowed.
 | No star belongs to two constellations. | **Proved** of every chart. One that's read from storage, or added from a copy, is checked then, and if it breaks this, the later constellation is left out. |
 | Each corner gets a different star. | **Proved** of every match that a search makes, and of every constellation. |
 | Between equally close fits, the one with brighter stars wins. | **Proved** among the fits that the search tries, and those that are one allowed change from the find: none is closer than the find, and none that's as close is brighter. But the rim and keeping clear come first. A fit that crosses the rim never counts, and fits among the named figures are passed over, however close or bright, when one in open sky is 85% alike. The sky may also hold a better fit that's never tried. |
-| A newly found figure is whole on the chart, wherever its corners are. | **Proved** of the outline that's engraved: bent over its stars, every point of it is in the sky. That the chart paints the sky inside its rim is only tested. |
+| A newly found figure is whole on the chart, wherever its corners are. | **Proved** of the outline that's engraved: bent over its stars, every point of it is in the sky. That the chart paints the sky inside its rim is only tested, and the proof doesn't cover the hatching inside the outline. |
 
 These are proved too.
 
@@ -206,13 +206,13 @@ These are proved too.
 
 - **In a search:** the arithmetic for how alike a fit is and where a corner should fall. The claims
   share it with the code, so it's tested against a plain least-squares fit that shares none of it.
-  The claims share the bending too, and take it that it ends without a panic.
-  Also that a search comes to an end, how tied changes are settled, and that the page gives the search
-  the chart's stars and circles and shows its find.
+  The claims share the bending too, and assume that it doesn't panic. Also that a search comes to an
+  end, how tied changes are settled, and that the page gives the search the chart's stars and circles,
+  and shows its find or the reason that there's none.
 - **In the chart and its copies:** reading, writing and saving them, refusing a file, the order of
-  those that are listed, and the notices, including the warning of a change that wasn't kept. So no proof says that damage is noticed, and some
-  isn't. A constellation that has lost a coordinate, or has the number of a wrong star, can be read as
-  if it were sound (see REVIEWS.md).
+  those that are listed, and the notices, including the warning of a change that wasn't kept. So no
+  proof says that damage is noticed, and some isn't. A constellation that has lost a coordinate, or has
+  the number of a wrong star, can be read as if it were sound (see REVIEWS.md).
 - **In a drawing:** the code that measures its side, takes over the page's corners and scales them to
   the figure, all of which the claims share.
 
@@ -233,12 +233,15 @@ that the search is given the figure that the Corners tool shows.
 - test/pen.mjs runs the pen dry on the page, undoes that, and corrects, finds and names the
   fullest drawing.
 - test/scenery.mjs taps all over four sizes of window, and gets a mark exactly where the night shows.
-- test/copies.mjs works both buttons by keyboard, closes the chooser, and adds files of 10 MB, one
-  that nearly fills the browser's storage, and one that's too much for it.
+- test/copies.mjs works both buttons by keyboard, closes the chooser, and adds files of 10 MB, one of
+  90,000 whose stars are taken, one that nearly fills the browser's storage, and one that's too much
+  for it.
 
-**How a named constellation can be lost.** Browsers have no lock on their storage, so if two tabs
-save within a few milliseconds, one change may be lost. A browser that's killed may lose what was
-named or added just before. A saved constellation that's damaged is left out, as is one that shares a star
+**How a named constellation can be lost.** One that the browser couldn't keep is gone after a reload,
+as its warning says. If another tab saves meanwhile, the first can't save again until it's reloaded, and
+warns at each change. Browsers have no lock on their storage, so if two tabs save within a few
+milliseconds, one change may be lost. A browser that's killed may lose what was named or added just
+before. A saved constellation that's damaged is left out, as is one that shares a star
 with an earlier one that was kept, and a notice says how many until it's dismissed. If the saved text
 can't be read as a list at all, the page says so and starts a new chart. Either way, the next save
 keeps the old text in the browser under "atlas.unread", but the page can't bring it back.
@@ -263,9 +266,9 @@ keeps the old text in the browser under "atlas.unread", but the page can't bring
 - **The winner's stars are then changed,** one at a time, to make the find that's shown and saved. A
   change gives any one corner a free star that isn't in the figure, from anywhere in the sky. It's
   allowed if the two farthest corners' stars stay 190 to 330 apart, the drawing stays in the sky, and
-  the figure still keeps clear when the winner did. The best change is made (closest, then brightest) until none is better.
-  A tie goes to the earlier corner, and then to the star with the lower number. Two stars are never
-  changed at once.
+  the figure still keeps clear when the winner did. The best change is made (closest, then brightest)
+  until none is better. A tie goes to the earlier corner, and then to the star with the lower number.
+  Two stars are never changed at once.
 - **A new figure keeps clear of the named ones,** so that the chart can be read. Only if open sky has
   nothing that's 85% alike, before any change, does the search look among them, and it still shares
   no star. Keeping clear goes by circles: one round each named figure's stars, and one as wide as the
