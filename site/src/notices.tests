@@ -3,12 +3,11 @@ import json
 import test_tabs { BoundingBox, BrowserTab, css, wait }
 import ./rules/atlas { Name }
 import ./steps {
-  choose_copy, find_it, name_it, notices, open_page, open_with, saved_names, triangles,
+  chart_address, choose_copy, find_it, name_it, notices, open_page, open_with, plates, saved_names,
+  triangles,
 }
 
 with test_tabs
-
-const chart_address = "/?view=chart"
 
 fn is_inside(box: BoundingBox, width: Int, height: Int) -> Bool {
   0.0 <= box.x <= F64(width) - box.width and 0.0 <= box.y <= F64(height) - box.height
@@ -105,7 +104,7 @@ test "Undo says that a constellation is there already, if a copy has brought it 
   choose_copy(tab, json.encode(first_copy))
   tab.click("Undo")
   expect notices(tab)[0] == "Teapot is on your star chart already."
-  expect tab.texts(css("h3")) == ["Cat", "Teapot"] and saved_names(tab) == ["Cat", "Teapot"]
+  expect plates(tab) == ["Cat", "Teapot"] and saved_names(tab) == ["Cat", "Teapot"]
 }
 
 test "whatever has happened since Let go, what Undo says agrees with the chart" {

@@ -1,18 +1,19 @@
 // What the page tests do, and how they read the canvas.
 import json
 import test_tabs {
-  BrowserTab, TestColor, TestFile, becomes_true, css, open_blank_tab, open_tab, wait,
+  BrowserTab, TestColor, TestFile, becomes_true, css, open_blank_tab, open_tab, role, wait,
 }
 import ./rules/atlas { Atlas, Constellation, Name }
 import ./rules/figure { Figure }
 import ./rules/fit { Fit }
 import ./rules/geometry { Point, Pose }
-import ./rules/helpers { figure_of, find_of, path }
+import ./rules/helpers { figure_of, find_of, path, triangle }
 import ./rules/matches { Match }
 import ./rules/samples { Sample }
 import ./rules/search { Search }
 import ./rules/sky
 
+pub const chart_address = "/?view=chart"
 pub const night = css("#sky")
 const first_plate = css("li canvas")
 
@@ -166,25 +167,37 @@ pub fn atlas_of(names: [Name]) -> Atlas {
   filled
 }
 
-// These take no search, so they're quick. Each has the next three stars, from 11 on.
+// Each has the next three stars, from 11 on.
 pub fn triangles(names: [Name]) -> Atlas {
-  figure = figure_of([path([(0, 0), (10, 0), (3, 7), (0, 0)])])
   var filled = Atlas()
   for i, name in names {
     stars = List.filled_by(3, corner => sky.StarId(11 + 3 * i + corner))
-    expect filled.add(Constellation(name, figure, Match(figure.corners, stars)))
+    expect filled.add(triangle(name, stars))
   }
 
   filled
 }
 
 pub fn open_with(saved: Atlas, address: Str) -> BrowserTab {
+  open_with_text(json.encode(saved), address)
+}
+
+pub fn open_with_text(saved: Str, address: Str) -> BrowserTab {
   tab = open_blank_tab()
-  tab.store(:local, "atlas", json.encode(saved))
+  tab.store(:local, "atlas", saved)
   tab.visit(address)
   tab.set_frame_rate(5)
   next_frame()
   tab
+}
+
+// The names on the Star chart's plates.
+pub fn plates(tab: BrowserTab) -> List<Text> { tab.texts(css("h3")) }
+
+pub fn rename_it(tab: BrowserTab, name: Str, new_name: Str) {
+  tab.click(role(:button, "Rename {name}"))
+  tab.type("New name", new_name)
+  tab.press("enter")
 }
 
 pub fn save_copy(tab: BrowserTab) -> Text {

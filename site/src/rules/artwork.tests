@@ -1,10 +1,10 @@
-import ./helpers { figure_of, leader_of }
+import ./helpers { figure_of, winner_of }
 import ./samples { Sample }
 import ./search { Search }
 
 test "the outline passes through each star, and the close-up shows it as it was drawn" {
   boat = figure_of(Sample.boat.strokes())
-  stars = leader_of(Search(boat, Set(), [])).stars
+  stars = winner_of(Search(boat, Set(), [])).stars
   picture = Artwork(boat, stars)
   for i, star in stars {
     expect picture.points_at(Pose {}).any(point => point.distance(sky.position(star)) < 1e-6)

@@ -1,9 +1,4 @@
-import ./helpers { figure_of, path }
-
-fn triangle(name: Name, stars: [StarId]) -> Constellation {
-  figure = figure_of([path([(0, 0), (10, 0), (3, 7), (0, 0)])])
-  Constellation { name, figure, stars: stars.list() }
-}
+import ./helpers { triangle }
 
 fn kite_and_sail() -> Atlas {
   var atlas = Atlas()

@@ -1,16 +1,9 @@
 import json
-import ./atlas { Atlas, Name }
+import ./atlas { Atlas }
 import ./geometry { Point }
-import ./helpers { figure_of, find_of, path }
-import ./matches { Match }
+import ./helpers { chart_of, figure_of, find_of, path, triangle }
 import ./samples { Sample }
 import ./search { Search }
-import ./sky { StarId }
-
-fn triangle(name: Name, stars: [StarId]) -> Constellation {
-  figure = figure_of([path([(0, 0), (10, 0), (3, 7), (0, 0)])])
-  Constellation(name, figure, Match(figure.corners, stars))
-}
 
 fn kite_and_sail() -> List<Constellation?> {
   [triangle("Kite 🌟", [11, 12, 13]), triangle("Sail", [14, 15, 16])]
@@ -70,7 +63,7 @@ test "a figure is damaged if it shrinks to a point on its stars" {
   unlike = [b - c, c - a, a - b].map(side => Point { x: side.x, y: -side.y } / 2.0)
   shrunk = json.encode(sound).replace(json.encode(sound.figure.corners), json.encode(unlike))
   expect json.try_decode<Constellation>(shrunk) is not none
-  expect read(`{"constellations":[` + shrunk + "]}") == [none]
+  expect read(chart_of([shrunk])) == [none]
 }
 
 test "what the page can find is never taken for damage, even if it used all the pen's points" {

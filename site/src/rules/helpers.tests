@@ -1,3 +1,4 @@
+import ./atlas { Constellation, Name }
 import ./camera
 import ./drawing { Drawing }
 import ./figure { Figure, Tracing }
@@ -5,6 +6,7 @@ import ./geometry { Point }
 import ./gesture { Gesture }
 import ./matches { Match }
 import ./search { Search }
+import ./sky { StarId }
 
 pub fn path(spots: [(Int, Int)]) -> List<Point> {
   spots.map(((x, y)) => Point { x: F64(x), y: F64(y) })
@@ -13,6 +15,15 @@ pub fn path(spots: [(Int, Int)]) -> List<Point> {
 pub fn figure_of(drawing: [List<Point>]) -> Figure {
   (figure.trace(drawing, 1.0) else panic("the drawing has too few corners")).figure
 }
+
+// A constellation that takes no search, so it's quick.
+pub fn triangle(name: Name, stars: [StarId]) -> Constellation {
+  shape = figure_of([path([(0, 0), (10, 0), (3, 7), (0, 0)])])
+  Constellation(name, shape, Match(shape.corners, stars))
+}
+
+// The text of a chart or a copy that has these entries, which may be damaged.
+pub fn chart_of(entries: [Text]) -> Text { `{"constellations":[` + entries.join(",") + "]}" }
 
 pub const kite = [(640, 120), (760, 260), (640, 520), (520, 260), (640, 120)]
 pub const box = [(440, 140), (840, 140), (840, 500), (440, 500), (440, 140)]
@@ -66,7 +77,7 @@ pub fn finished(take begun: Search) -> Search {
   begun
 }
 
-pub fn leader_of(take begun: Search) -> Match {
+pub fn winner_of(take begun: Search) -> Match {
   finished(begun).winner() else panic("the search found nothing")
 }
 

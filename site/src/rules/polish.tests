@@ -1,5 +1,5 @@
 import ./atlas { Atlas, Constellation }
-import ./helpers { figure_of, find_of, finished, leader_of, path }
+import ./helpers { figure_of, find_of, finished, path, winner_of }
 import ./samples { Sample }
 import ./search { Search }
 
@@ -8,7 +8,7 @@ data Outcome { changes: List<(Int, Int)>, likeness: (Int, Int), brightness: (Int
 
 fn in_empty_sky(drawing: [List<Point>]) -> Outcome {
   search = finished(Search(figure_of(drawing), Set(), []))
-  (winner, find) = (leader_of(search), find_of(search))
+  (winner, find) = (winner_of(search), find_of(search))
   pairs = List.filled_by(find.stars.size, i => (Int(winner.stars[i]), Int(find.stars[i])))
   Outcome {
     changes: pairs.filter(((before, after)) => before != after).sorted(),

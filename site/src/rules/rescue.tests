@@ -1,5 +1,5 @@
 import ./atlas { Name }
-import ./helpers { figure_of, path }
+import ./helpers { chart_of, figure_of, path }
 import ./matches { Match }
 import ./sky { StarId }
 
@@ -12,7 +12,7 @@ fn saved_line() -> Text { json.encode(line("Line", 1, 2)) }
 
 test "a list is rescued, even if nothing in it is sound" {
   (first, left_out) = each((saved_line(), 1), ("null", 2))
-  rescued = from_text(`{"constellations":[` + first + ",7]}") else panic("it's a list")
+  rescued = from_text(chart_of([first, "7"])) else panic("it's a list")
   expect rescued.left_out.size == left_out and rescued.atlas.constellations.size == 2 - left_out
 }
 

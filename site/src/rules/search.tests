@@ -1,6 +1,6 @@
 import random
 import ./choices { Choices }
-import ./helpers { figure_of, find_of, finished, leader_of, path }
+import ./helpers { figure_of, find_of, finished, path, winner_of }
 import ./limits
 import ./plain
 import ./samples { Sample }
@@ -108,7 +108,7 @@ const perfect = Trio { stars: [976, 110, 548], likeness: 100, brightness: 38 }
 fn wedge_among(trios: [Trio], others: [Circle]) -> Trio {
   wedge = figure_of([path([(0, 0), (10, 0), (3, 5), (0, 0)])])
   free = trios.flat_map(trio => trio.stars.list())
-  found = search_among(free, wedge, others).winner() else panic("each trio makes a wedge")
+  found = winner_of(search_among(free, wedge, others))
   [a, b, c] = found.stars else panic("a wedge has three corners")
   Trio { stars: [a, b, c], likeness: found.likeness, brightness: found.brightness }
 }
@@ -146,7 +146,7 @@ test "a figure that's traced from the sky is found there, whatever its size and 
   )
   pose = Pose { axis: geometry.polar(0.03, 2.0), origin: Point { x: 5.0 } }
   figure = figure_of(stars.map(star => [pose.place(sky.position(star))].list()))
-  found = leader_of(Search(figure, Set(), []))
+  found = winner_of(Search(figure, Set(), []))
   expect found.likeness == 100 and found.stars.sorted() == stars.sorted()
 }
 
@@ -154,21 +154,21 @@ test "cutting the search into parts doesn't change what it finds" {
   figure = figure_of(Sample.cat.strokes())
   var piecemeal = Search(figure, outside(patch), [])
   while not piecemeal.is_over() { piecemeal.advance(7) }
-  expect piecemeal.contest.leader == leader_of(Search(figure, outside(patch), []))
+  expect piecemeal.contest.leader == winner_of(Search(figure, outside(patch), []))
 }
 
 test "a figure keeps clear of a constellation, if open sky has a good match" {
   figure = figure_of(drawings[2])
   taken = outside(Circle { ..patch, radius: 450.0 })
-  first = Circle.around(leader_of(Search(figure, taken, [])).stars.map(sky.position))
-  second = Circle.around(leader_of(Search(figure, taken, [first])).stars.map(sky.position))
+  first = Circle.around(winner_of(Search(figure, taken, [])).stars.map(sky.position))
+  second = Circle.around(winner_of(Search(figure, taken, [first])).stars.map(sky.position))
   expect second.center.distance(first.center) > 0.95 * (first.radius + second.radius)
 }
 
 test "with no open sky, it looks among the constellations" {
   figure = figure_of(drawings[2])
-  crowded = leader_of(Search(figure, outside(patch), [patch]))
-  expect crowded == leader_of(Search(figure, outside(patch), []))
+  crowded = winner_of(Search(figure, outside(patch), [patch]))
+  expect crowded == winner_of(Search(figure, outside(patch), []))
 }
 
 test "with fewer free stars than corners, it finds nothing" {

@@ -1,11 +1,11 @@
-import ./helpers { figure_of, leader_of, path }
+import ./helpers { figure_of, path, winner_of }
 import ./samples { Sample }
 import ./search { Search }
 import ./sky
 
 test "the bent drawing passes through every one of its stars" {
   figure = figure_of(each(Sample.teapot, Sample.boat).strokes())
-  stars = leader_of(Search(figure, Set(), [])).stars.map(sky.position)
+  stars = winner_of(Search(figure, Set(), [])).stars.map(sky.position)
   warp = Warp(figure.corners, stars)
   for i, corner in figure.corners { expect warp.place(corner).distance(stars[i]) < 1e-6 }
 }

@@ -1,21 +1,19 @@
 import random
-import test_tabs { BrowserTab, becomes_true, css, wait }
+import test_tabs { becomes_true, css, wait }
 import ../rules/atlas { Atlas, Constellation }
 import ../rules/drawing { Drawing }
 import ../rules/geometry { Point }
-import ../rules/helpers { box }
+import ../rules/helpers { box, chart_of, triangle }
 import ../rules/matches { Match }
 import ../rules/plain
 import ../rules/rescue
 import ../rules/sky
 import ../steps {
-  Sight, advice, atlas_of, choose_copy, draw, find_and_name, find_it, kite, name_it, next_frame,
-  notices, open_page, open_with, save_copy, saved_atlas, saved_names,
+  Sight, advice, atlas_of, chart_address, choose_copy, draw, find_and_name, find_it, kite, name_it,
+  next_frame, notices, open_page, open_with, plates, rename_it, save_copy, saved_atlas, saved_names,
 }
 
 with test_tabs
-
-const chart_address = "/?view=chart"
 
 test "a copy is the chart as the browser keeps it, and there's none of an empty chart" {
   expect open_page(address: chart_address).is_disabled("Save a copy")
@@ -31,15 +29,11 @@ test "a copy has what the chart shows, even if the browser has it damaged or can
   tab.store(:local, "atlas", json.encode(atlas_of(["Pot", "Puss"])).replace("Puss", ""))
   expect save_copy(tab) == json.encode(atlas_of(["Pot"]))
   tab.set_storage_full(true)
-  tab.click("Rename Pot")
-  tab.type("New name", "Kettle")
-  tab.press("enter")
+  rename_it(tab, "Pot", "Kettle")
   expect save_copy(tab) == json.encode(atlas_of(["Kettle"]))
 }
 
 fn first_copy() -> Text { json.encode(atlas_of(["The Teapot", "The Cat"])) }
-
-fn plates(tab: BrowserTab) -> List<Text> { tab.texts(css("h3")) }
 
 fn stars_of(constellation: Constellation) -> List<Int> {
   constellation.stars.map(it => Int(it)).sorted()
@@ -145,9 +139,7 @@ test "a box keeps the lines that were chosen for it, on the night, the chart and
   to_night = steps.on_night(added, 1.0).to_canvas
   expect marks.map(at => steps.has_line_near(tab, to_night.place(at))) == are_drawn
   tab.click("Star chart 3")
-  tab.click("Rename Box 🌟")
-  tab.type("New name", "Crate")
-  tab.press("enter")
+  rename_it(tab, "Box 🌟", "Crate")
   expect saved_names(tab) == ["The Teapot", "The Cat", "Crate"]
 }
 
@@ -166,7 +158,7 @@ test "a file that isn't a chart is refused with its reason, and changes nothing"
       concat([whole, " ".repeat(11_000_000)]),
       "That file is over 10 MB, which is too big for a star chart.",
     ),
-    (`{"constellations":[]}`.bytes, "That copy has no constellations in it."),
+    (chart_of([]).bytes, "That copy has no constellations in it."),
   ]
 
   for (contents, reason) in files {
@@ -247,9 +239,7 @@ test "a copy that the browser can't keep is refused, and a change that's unsaved
   tab.set_storage_full(true)
   name = each("Pot", "Kettle")
   if name != "Pot" {
-    tab.click("Rename Pot")
-    tab.type("New name", name)
-    tab.press("enter")
+    rename_it(tab, "Pot", name)
     tab.click("OK")
   }
 
@@ -295,7 +285,7 @@ test "a kite that has stars of two constellations is told of both" {
   stolen = [341, 2133] + found.stars[2..].map(it => Int(it))
   entry = json.encode(found).replace(json.encode(found.stars), json.encode(stolen))
   tab = open_with(atlas_of(["Teapot", "Cat"]), chart_address)
-  choose_copy(tab, `{"constellations":[` + entry + "]}")
+  choose_copy(tab, chart_of([entry]))
   expect plates(tab) == ["Teapot", "Cat"]
   expect notices(tab) == [
     "0 constellations were added. 1 was left out, because another constellation has some of its stars."
@@ -305,12 +295,8 @@ test "a kite that has stars of two constellations is told of both" {
 
 // These have three of the same 45 stars each, so that many of them clash.
 fn random_triangles(edit rng: random.Rng, prefix: Str, count: Int) -> List<Constellation> {
-  figure = steps.triangles(["Any"]).constellations[0].figure
   pool = List.filled_by(45, i => sky.StarId(i))
-  List.filled_by(
-    count,
-    i => Constellation("{prefix}{i}x", figure, Match(figure.corners, rng.sample(pool, 3))),
-  )
+  List.filled_by(count, i => triangle("{prefix}{i}x", rng.sample(pool, 3)))
 }
 
 // The line about each names it and then its stars' holders, on the chart as it ends up. So one that
@@ -323,7 +309,7 @@ test "whatever the charts, the notice names the first ten left out, each with al
   for count in [4, 11, 12, 13, 14, 30] {
     tab.store(:local, "atlas", json.encode(own))
     carried = random_triangles(edit rng, "New", count)
-    choose_copy(tab, `{"constellations":` + json.encode(carried) + "}")
+    choose_copy(tab, chart_of(carried.map(it => json.encode(it))))
     chart = saved_atlas(tab).constellations
     missing = carried.filter(it => not chart.has(it))
     var expected = List<Text>()

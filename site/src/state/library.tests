@@ -1,27 +1,17 @@
 import json
 import random
-import test_tabs { BrowserTab, css, open_blank_tab, role, wait }
-import ../rules/atlas { Atlas, Constellation, Name }
-import ../rules/helpers { figure_of, path }
-import ../rules/matches { Match }
+import test_tabs { BrowserTab, css, role, wait }
+import ../rules/atlas { Atlas, Name }
+import ../rules/helpers { chart_of, triangle }
 import ../rules/sky { StarId }
 import ../steps {
-  atlas_of, dismiss_notices, find_and_name, find_it, name_it, next_frame, notices, open_page,
-  open_with, saved_atlas, saved_names,
+  atlas_of, chart_address, dismiss_notices, find_and_name, notices, open_page, open_with,
+  open_with_text, plates, rename_it, saved_atlas, saved_names,
 }
 
 with test_tabs
 
 fn is_warned(tab: BrowserTab) -> Bool { tab.has_text(css("body"), "couldn't be read") }
-
-fn open_with_text(saved: Str, address: Str) -> BrowserTab {
-  tab = open_blank_tab()
-  tab.store(:local, "atlas", saved)
-  tab.visit(address)
-  tab.set_frame_rate(5)
-  next_frame()
-  tab
-}
 
 const one_left_out = "1 saved constellation couldn't be read, so the chart is without it."
 
@@ -29,9 +19,7 @@ test "a chart that can't be read isn't replaced without a word" {
   set_time_limit(120s)
   damaged = json.encode(atlas_of(["Pot", "Puss", "Ship"])).first_bytes(100)
   tab = open_with_text(damaged, "/")
-  tab.click("Boat")
-  find_it(tab)
-  tab.click("Name it")
+  find_and_name(tab, "Boat")
   tab.click("Star chart 1")
   expect saved_names(tab) == ["The Boat"] and tab.stored(:local, "atlas.unread") == damaged
   expect notices(tab)
@@ -41,7 +29,7 @@ test "a chart that can't be read isn't replaced without a word" {
 test "damage is reported on any screen, whenever it's met, and the warning doesn't fade" {
   set_time_limit(120s)
   whole = atlas_of(["Pot"])
-  tab = open_with(whole, each("/", "/?view=chart"))
+  tab = open_with(whole, each("/", chart_address))
   expect not is_warned(tab)
   tab.store(:local, "atlas", json.encode(whole).first_bytes(100))
   if each(false, true) { tab.reload() }
@@ -54,32 +42,25 @@ test "a blanked name costs one constellation, and the others outlast the next sa
   set_time_limit(120s)
   whole = atlas_of(["Pot", "Puss", "Ship"])
   damaged = json.encode(whole).replace("Puss", "")
-  address = each("/", "/?view=chart")
+  address = each("/", chart_address)
   tab = open_with_text(damaged, address)
   expect notices(tab) == [one_left_out]
   if address == "/" { tab.click("Star chart 2") }
-  expect tab.texts(css("h3")) == ["Pot", "Ship"]
+  expect plates(tab) == ["Pot", "Ship"]
 
   tab.click("Back to the tent")
-  tab.click("Whale")
-  find_it(tab)
-  tab.click("Name it")
+  find_and_name(tab, "Whale")
   expect notices(tab).has(one_left_out) and tab.stored(:local, "atlas.unread") == damaged
-  tab.visit("/?view=chart")
-  expect tab.texts(css("h3")) == ["Pot", "Ship", "The Whale"] and notices(tab) == []
+  tab.visit(chart_address)
+  expect plates(tab) == ["Pot", "Ship", "The Whale"] and notices(tab) == []
   expect saved_atlas(tab).constellations[..2] == [whole.constellations[0], whole.constellations[2]]
 }
 
-fn triangle(name: Name, stars: [StarId]) -> Text {
-  figure = figure_of([path([(0, 0), (10, 0), (3, 7), (0, 0)])])
-  json.encode(Constellation(name, figure, Match(figure.corners, stars)))
-}
-
-fn chart_of(items: [Text]) -> Text { `{"constellations":[` + items.join(",") + "]}" }
+fn saved_triangle(name: Name, stars: [StarId]) -> Text { json.encode(triangle(name, stars)) }
 
 // Each of these is the entry with something wrong, that leaves the list round it whole.
 fn damaged_copies(name: Name, stars: [StarId]) -> List<Text> {
-  sound = triangle(name, stars)
+  sound = saved_triangle(name, stars)
   (a, b, listed) = (stars[0], stars[1], json.encode(stars.list()))
   edits: List<(Text, Text)> = [
     (name, " "),
@@ -107,11 +88,12 @@ test "whatever is wrong with a constellation, and wherever it comes, the others 
   names: List<Name> = ["Kite", "Sail", "Hat"]
   stars: List<List<StarId>> = [[11, 12, 13], [14, 15, 16], [17, 18, 19]]
   hurt = each(0..3)
-  tab = open_with_text(chart_of([]), "/?view=chart")
+  tab = open_with_text(chart_of([]), chart_address)
   for damaged in damaged_copies(names[hurt], stars[hurt]) {
-    items = List.filled_by(3, i => if i == hurt { damaged } else { triangle(names[i], stars[i]) })
+    items =
+      List.filled_by(3, i => if i == hurt { damaged } else { saved_triangle(names[i], stars[i]) })
     tab.store(:local, "atlas", chart_of(items))
-    expect tab.texts(css("h3")) == names.filter(it => it != names[hurt]).map(it => Text(it))
+    expect plates(tab) == names.filter(it => it != names[hurt]).map(it => Text(it))
     expect notices(tab) == [one_left_out]
     tab.click("Dismiss")
     wait(1s)
@@ -120,49 +102,44 @@ test "whatever is wrong with a constellation, and wherever it comes, the others 
 
 test "only a constellation that's kept can cost a later one its place" {
   items: List<Text> = [
-    triangle("Gone", [11, 12, 13]).replace("Gone", ""),
-    triangle("Kite", [13, 14, 15]),
-    triangle("Thief", [15, 16, 17]),
-    triangle("Hat", [17, 18, 19]),
+    saved_triangle("Gone", [11, 12, 13]).replace("Gone", ""),
+    saved_triangle("Kite", [13, 14, 15]),
+    saved_triangle("Thief", [15, 16, 17]),
+    saved_triangle("Hat", [17, 18, 19]),
   ]
 
-  tab = open_with_text(chart_of(items), "/?view=chart")
-  expect tab.texts(css("h3")) == ["Kite", "Hat"]
+  tab = open_with_text(chart_of(items), chart_address)
+  expect plates(tab) == ["Kite", "Hat"]
   expect notices(tab) == ["2 saved constellations couldn't be read, so the chart is without them."]
 }
 
 test "any change to a rescued chart keeps the rest, and puts the old text aside" {
   set_time_limit(120s)
-  damaged = chart_of([triangle("Kite", [11, 12, 13]), "7", triangle("Hat", [17, 18, 19])])
-  (tab, other) = (open_with_text(damaged, "/?view=chart"), open_page(address: "/?view=chart"))
+  damaged =
+    chart_of([saved_triangle("Kite", [11, 12, 13]), "7", saved_triangle("Hat", [17, 18, 19])])
+  (tab, other) = (open_with_text(damaged, chart_address), open_page(address: chart_address))
   expect tab.stored(:local, "atlas") == damaged
   name = each("Cap", "Hat", "")
   left: List<Text> = if name == "" { ["Kite"] } else { ["Kite", name] }
-  if name == "" {
-    tab.click("Let Hat go")
-  } else {
-    tab.click("Rename Hat")
-    tab.type("New name", name)
-    tab.click("Rename")
-  }
+  if name == "" { tab.click("Let Hat go") } else { rename_it(tab, "Hat", name) }
 
-  expect other.texts(css("h3")) == left
+  expect plates(other) == left
   other.click("Let Kite go")
-  expect saved_names(tab) == left[1..] and tab.texts(css("h3")) == left[1..]
+  expect saved_names(tab) == left[1..] and plates(tab) == left[1..]
   expect tab.stored(:local, "atlas.unread") == damaged
 }
 
 test "a rescued chart that can't be saved shows its changes for now, and loses nothing" {
   damaged = chart_of([
-    triangle("Kite", [11, 12, 13]),
+    saved_triangle("Kite", [11, 12, 13]),
     "7",
-    triangle("Hat", [17, 18, 19]),
-    triangle("Fin", [1, 2, 3]),
+    saved_triangle("Hat", [17, 18, 19]),
+    saved_triangle("Fin", [1, 2, 3]),
   ])
-  tab = open_with_text(damaged, "/?view=chart")
+  tab = open_with_text(damaged, chart_address)
   tab.set_storage_full(true)
   tab.click("Let Kite go")
-  expect tab.texts(css("h3")) == ["Hat", "Fin"] and tab.stored(:local, "atlas") == damaged
+  expect plates(tab) == ["Hat", "Fin"] and tab.stored(:local, "atlas") == damaged
   tab.set_storage_full(false)
   tab.click("Let Fin go")
   expect saved_names(tab) == ["Hat"] and tab.stored(:local, "atlas.unread") == damaged
@@ -173,18 +150,18 @@ test "a ship that has been given one of the pot's stars is the one that's left o
   [pot, _, ship] = whole.constellations else panic("there are three")
   stolen = [pot.stars[0]] + ship.stars[1..]
   damaged = json.encode(whole).replace(json.encode(ship.stars), json.encode(stolen))
-  tab = open_with_text(damaged, "/?view=chart")
-  expect tab.texts(css("h3")) == ["Pot", "Puss"] and notices(tab) == [one_left_out]
+  tab = open_with_text(damaged, chart_address)
+  expect plates(tab) == ["Pot", "Puss"] and notices(tab) == [one_left_out]
 }
 
 test "a chart that's damaged again, before any save, is rescued and reported afresh" {
-  (kite, hat) = (triangle("Kite", [11, 12, 13]), triangle("Hat", [17, 18, 19]))
-  tab = open_with_text(chart_of([kite, hat]).first_bytes(100), "/?view=chart")
+  (kite, hat) = (saved_triangle("Kite", [11, 12, 13]), saved_triangle("Hat", [17, 18, 19]))
+  tab = open_with_text(chart_of([kite, hat]).first_bytes(100), chart_address)
   for (item, name) in [(kite, "Kite"), (hat, "Hat")] {
     tab.click("Dismiss")
     wait(1s)
     tab.store(:local, "atlas", chart_of([item, "7"]))
-    expect tab.texts(css("h3")) == [name] and notices(tab) == [one_left_out]
+    expect plates(tab) == [name] and notices(tab) == [one_left_out]
   }
 }
 
@@ -209,22 +186,20 @@ test "a full browser warns of every constellation that it can't keep, and a copy
   tab.click("Back to the tent")
   find_and_name(tab, "Rocket")
   expect notices(tab) == ["The Rocket is on your star chart."]
-  tab.visit("/?view=chart")
-  expect tab.texts(css("h3")) == names + ["The Rocket"]
+  tab.visit(chart_address)
+  expect plates(tab) == names + ["The Rocket"]
 }
 
 // Makes some change to the chart, of any kind that the Star chart has.
 fn change_at_random(tab: BrowserTab, edit rng: random.Rng, new_name: Str) {
-  names = tab.texts(css("h3"))
+  names = plates(tab)
   if names.is_empty() or rng.chance(0.2) {
     return steps.choose_copy(tab, json.encode(steps.triangles(["Kite", "Hat", "Fin"])))
   }
 
   name = names[rng.below(names.size)]
   if rng.chance(0.4) {
-    tab.click(role(:button, "Rename {name}"))
-    tab.type("New name", if rng.chance(0.3) { name } else { new_name })
-    tab.press("enter")
+    rename_it(tab, name, if rng.chance(0.3) { name } else { new_name })
   } else if tab.is_visible("Undo") {
     tab.click("Undo")
   } else {
@@ -235,13 +210,13 @@ fn change_at_random(tab: BrowserTab, edit rng: random.Rng, new_name: Str) {
 test "a warning comes exactly when the chart changes and the browser doesn't keep it" {
   set_time_limit(240s)
   var rng = random.new(each(1, 2))
-  tab = open_with(steps.triangles(["Kite", "Hat"]), "/?view=chart")
+  tab = open_with(steps.triangles(["Kite", "Hat"]), chart_address)
   tab.resize(1280, 1400)
   for step in 0..20 {
     tab.set_storage_full(rng.chance(0.7))
-    before = tab.texts(css("h3"))
+    before = plates(tab)
     change_at_random(tab, edit rng, "Name {step}")
-    shown = tab.texts(css("h3"))
+    shown = plates(tab)
     is_unkept = shown != before and shown != saved_names(tab)
     expect unsaved_warnings(tab).size == if is_unkept { 1 } else { 0 }
     expect unsaved_warnings(tab).all(it => it.contains("will keep it") == not shown.is_empty())
@@ -256,7 +231,7 @@ test "a warning comes exactly when the chart changes and the browser doesn't kee
 
 test "the warning stays until it's dismissed, on either screen, and a new one replaces it" {
   set_time_limit(120s)
-  tab = open_with(steps.triangles(["Kite", "Hat", "Fin"]), "/?view=chart")
+  tab = open_with(steps.triangles(["Kite", "Hat", "Fin"]), chart_address)
   tab.set_storage_full(true)
   for name in ["Kite", "Hat"] { tab.click(role(:button, "Let {name} go")) }
   wait(5m)

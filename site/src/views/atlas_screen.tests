@@ -3,14 +3,13 @@ import test_tabs { BoundingBox, BrowserTab, css, open_blank_tab, wait }
 import ../rules/atlas { Constellation }
 import ../rules/fit { Fit }
 import ../rules/geometry { Point }
+import ../rules/helpers { chart_of }
 import ../steps {
-  advice, atlas_of, close_up, draw, find_it, is_lit, kite, name_it, next_frame, open_page,
-  open_with, saved_names,
+  advice, atlas_of, chart_address, close_up, draw, find_and_name, find_it, is_lit, kite, name_it,
+  next_frame, open_page, open_with, plates, rename_it, saved_names,
 }
 
 with test_tabs
-
-const chart_address = "/?view=chart"
 
 const bar: List<Text> = [
   "Back to the tent", "Save a copy", "Add from a copy", "Save picture", "Print",
@@ -41,14 +40,13 @@ test "an empty chart says how to fill it, and what's named turns up there" {
   find_it(tab)
   name_it(tab, "Kite")
   tab.click("Star chart 1")
-  expect tab.texts(css("h3")) == ["Kite"]
-    and not tab.has_text(css("section"), "None has a name yet.")
+  expect plates(tab) == ["Kite"] and not tab.has_text(css("section"), "None has a name yet.")
 }
 
 test "each constellation is on the chart where its stars are, and upright on its own plate" {
   saved = atlas_of(["Pot", "Puss"])
   tab = open_with(saved, chart_address)
-  expect tab.texts(css("h3")) == ["Pot", "Puss"]
+  expect plates(tab) == ["Pot", "Puss"]
   expect tab.texts(css("li p")) == [
     "12 stars, 95% alike. The brightest is Halinoth.",
     "14 stars, 94% alike. The brightest is Esharam.",
@@ -110,7 +108,7 @@ test "the chart can be saved as a picture" {
 test "a damaged atlas is reported, and isn't shown" {
   tab = open_page(address: chart_address)
   expect not tab.is_visible(css(".toast"))
-  tab.store(:local, "atlas", `{"constellations":[{"name":"Odd","stars":[1,1]}]}`)
+  tab.store(:local, "atlas", chart_of([`{"name":"Odd","stars":[1,1]}`]))
   expect tab.has_text(css(".toast"), "couldn't be read") and tab.count(css("li")) == 0
 }
 
@@ -124,7 +122,7 @@ test "renaming refuses a blank name, and Cancel keeps the old one" {
   expect tab.value("New name") == "Puss"
   tab.type("New name", "Biscuit")
   tab.press("enter")
-  expect tab.texts(css("h3")) == ["Pot", "Biscuit"] and saved_names(tab) == ["Pot", "Biscuit"]
+  expect plates(tab) == ["Pot", "Biscuit"] and saved_names(tab) == ["Pot", "Biscuit"]
 }
 
 test "a new name takes 40 characters of any kind, typed or pasted, and no more" {
@@ -181,8 +179,7 @@ test "letting one go rubs it off the chart, and Undo brings it back" {
   expect saved_names(tab) == ["Puss"]
   expect saved.constellations.map(it => is_charted(tab, it)) == [false, true]
   tab.click("Undo")
-  expect tab.texts(css("h3")) == ["Puss", "Pot"]
-    and saved.constellations.all(it => is_charted(tab, it))
+  expect plates(tab) == ["Puss", "Pot"] and saved.constellations.all(it => is_charted(tab, it))
 }
 
 test "Undo can't bring back a constellation whose stars have been taken since" {
@@ -231,20 +228,13 @@ fn has_dashes_below(tab: BrowserTab, stars: [Point]) -> Bool {
 test "a long name that lands far from its figure is tied to it by dashes, on screen and on paper" {
   set_time_limit(240s)
   tab = open_page()
-  for idea in ["Teapot", "Cat", "Boat", "Whale", "Rocket"] {
-    tab.click(idea)
-    find_it(tab)
-    tab.click("Name it")
-    wait(2s)
-  }
+  for idea in ["Teapot", "Cat", "Boat", "Whale", "Rocket"] { find_and_name(tab, idea) }
 
   boat = steps.saved_atlas(tab).constellations[2].positions()
   tab.click("Star chart 5")
   next_frame()
   expect not has_dashes_below(tab, boat)
-  tab.click("Rename The Boat")
-  tab.type("New name", "🌟".repeat(40))
-  tab.press("enter")
+  rename_it(tab, "The Boat", "🌟".repeat(40))
   expect has_dashes_below(tab, boat)
   tab.set_printing(true)
   expect has_dashes_below(tab, boat)
