@@ -15,7 +15,6 @@ import ./rules/sky
 
 pub const chart_address = "/?view=chart"
 pub const night = css("#sky")
-const first_plate = css("li canvas")
 
 // Painting is most of what a test costs, so the tab gets few frames.
 pub fn open_page(address: Str = "/", browser: Str = "tab") -> BrowserTab {
@@ -105,35 +104,45 @@ pub fn best_match(figure: Figure, atlas: Atlas) -> Match {
   find_of(Search(figure, atlas.taken(), atlas.constellations.map(it => it.circle())))
 }
 
-// Where a constellation's stars are in the window, when it's upright and fills the pane.
-pub fn close_up(constellation: Constellation) -> List<Point> {
-  to_figure = Fit.of(constellation.figure.corners, constellation.positions()).pose().inverse()
-  constellation.positions().map(star => middle + to_figure.place(star) * (0.74 * 0.65))
-}
-
-// A canvas, and the pose that takes the sky to its pixels.
+// A canvas, and the pose that takes the sky to its pixels. The sizes that these are worked out from
+// are the tests' own, so that a slip in the page's is noticed.
 pub data Sight { canvas: Text, to_canvas: Pose }
 
-// The figure is upright, with its middle at `center`, and each of its units is `scale` pixels.
-fn upright(shown: Constellation, center: Point, scale: F64) -> Pose {
+// Where a constellation's stars are painted.
+pub fn Sight.stars_of(self, shown: Constellation) -> List<Point> {
+  shown.positions().map(star => @to_canvas.place(star))
+}
+
+// The figure is upright, with its middle at `center`, and fills 74% of a square that's `side` wide.
+fn upright(shown: Constellation, center: Point, side: F64) -> Pose {
   to_figure = Fit.of(shown.figure.corners, shown.positions()).pose().inverse()
-  to_figure.then(Pose { axis: Point { x: scale }, origin: center })
+  to_figure.then(Pose { axis: Point { x: 0.74 * side / 1000.0 }, origin: center })
 }
 
+// The pane is 650 pixels across.
 pub fn on_night(shown: Constellation, magnification: F64) -> Sight {
-  Sight { canvas: css("#sky"), to_canvas: upright(shown, middle, 0.74 * 0.65 * magnification) }
+  Sight { canvas: night, to_canvas: upright(shown, middle, 650.0 * magnification) }
 }
 
-pub fn on_paper(tab: BrowserTab, shown: Constellation, plate: Str = first_plate) -> List<Sight> {
-  chart = css("#chart")
-  (wide, small) = (tab.bounding_box(chart).width, tab.bounding_box(plate).width)
-  to_chart = Pose {
-    axis: Point { x: wide * 7.0 / 16000.0 },
-    origin: Point { x: wide, y: wide } / 2.0,
-  }
+pub fn close_up(shown: Constellation) -> List<Point> { on_night(shown, 1.0).stars_of(shown) }
 
-  to_plate = upright(shown, Point { x: small, y: small } / 2.0, small * 0.74 * 1.1 / 1000.0)
-  [Sight { canvas: chart, to_canvas: to_chart }, Sight { canvas: plate, to_canvas: to_plate }]
+// The sky is 2,000 across, and fills 7/8 of the chart.
+pub fn on_chart(tab: BrowserTab) -> Sight {
+  canvas = css("#chart")
+  side = tab.bounding_box(canvas).width
+  axis = Point { x: side * 7.0 / 8.0 / 2000.0 }
+  Sight { canvas, to_canvas: Pose { axis, origin: Point { x: side, y: side } / 2.0 } }
+}
+
+// The plates are numbered from 1.
+pub fn on_plate(tab: BrowserTab, shown: Constellation, plate: Int) -> Sight {
+  canvas = css("li:nth-child({plate}) canvas")
+  side = tab.bounding_box(canvas).width
+  Sight { canvas, to_canvas: upright(shown, Point { x: side, y: side } / 2.0, side * 1.1) }
+}
+
+pub fn on_paper(tab: BrowserTab, shown: Constellation, plate: Int = 1) -> List<Sight> {
+  [on_chart(tab), on_plate(tab, shown, plate)]
 }
 
 pub fn name_it(tab: BrowserTab, name: Str) {

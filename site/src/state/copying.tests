@@ -126,11 +126,7 @@ test "a box keeps the lines that were chosen for it, on the night, the chart and
   sides = [(0, 1), (0, 3), (1, 2), (0, 2), (2, 3), (1, 3)]
   marks = sides.map(((from, to)) => sky.position(stars[from]).toward(sky.position(stars[to]), 0.35))
   are_drawn = [true, true, true, true, false, false]
-  for Sight { canvas, to_canvas } in steps.on_paper(
-    tab,
-    added,
-    plate: css("li:last-child canvas"),
-  ) {
+  for Sight { canvas, to_canvas } in steps.on_paper(tab, added, plate: 3) {
     expect marks.map(at => steps.has_navy_near(tab, canvas, to_canvas.place(at))) == are_drawn
   }
 

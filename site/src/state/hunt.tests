@@ -9,8 +9,8 @@ import ../rules/samples { Sample }
 import ../rules/search { Search }
 import ../rules/sky { StarId }
 import ../steps {
-  advice, atlas_of, best_match, close_up, draw, is_lit, middle, find_it, kite, kite_in, name_it,
-  open_page, open_with, saved_atlas, saved_names,
+  advice, atlas_of, best_match, draw, find_it, is_lit, kite, kite_in, name_it, on_night, open_page,
+  open_with, saved_atlas, saved_names,
 }
 
 with test_tabs
@@ -28,7 +28,8 @@ test "the same drawing gets other stars the second time, and both outlast a relo
   tab.reload()
   tab.set_frame_rate(5)
   wait(1s)
-  expect close_up(kite_in(Atlas())).all(star => is_lit(tab, middle.toward(star, 0.5)))
+  named = after_one.constellations[0]
+  expect on_night(named, 0.5).stars_of(named).all(star => is_lit(tab, star))
   draw(tab, kite)
   find_it(tab)
   name_it(tab, "Kite")
@@ -179,7 +180,7 @@ test "a house that has corners on one side only is whole on the chart" {
   expect outline.all(point => point.length() <= 1000.0)
 
   tab.click("Star chart 3")
-  chart = steps.on_paper(tab, found, plate: css("li:last-child canvas"))[0]
+  chart = steps.on_chart(tab)
   for i in 0..outline.size by 10 {
     expect steps.colors_near(tab, chart.to_canvas.place(outline[i]), canvas: chart.canvas)
       .any(color => color.g < 170)

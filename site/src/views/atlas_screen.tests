@@ -1,12 +1,11 @@
 import json
 import test_tabs { BoundingBox, BrowserTab, css, open_blank_tab, wait }
 import ../rules/atlas { Constellation }
-import ../rules/fit { Fit }
 import ../rules/geometry { Point }
 import ../rules/helpers { chart_of }
 import ../steps {
-  advice, atlas_of, chart_address, close_up, draw, find_and_name, find_it, is_lit, kite, name_it,
-  next_frame, open_page, open_with, plates, rename_it, saved_names,
+  Sight, advice, atlas_of, chart_address, close_up, draw, find_and_name, find_it, is_lit, kite,
+  name_it, next_frame, on_chart, on_plate, open_page, open_with, plates, rename_it, saved_names,
 }
 
 with test_tabs
@@ -15,19 +14,14 @@ const bar: List<Text> = [
   "Back to the tent", "Save a copy", "Add from a copy", "Save picture", "Print",
 ]
 
-// `at` is a share of the way across and down the canvas.
 fn is_inked(tab: BrowserTab, canvas: Str, at: Point) -> Bool {
-  side = tab.bounding_box(canvas).width
-  color = tab.color_at(canvas, at.x * side, at.y * side)
+  color = tab.color_at(canvas, at.x, at.y)
   color.r + color.g + color.b < 130
 }
 
-// The sky fills 7/8 of the chart.
-fn on_chart(position: Point) -> Point { Point { x: 0.5, y: 0.5 } + position * (7.0 / 8.0 / 2000.0) }
-
 // A constellation's stars are the only ones in solid ink.
-fn is_charted(tab: BrowserTab, constellation: Constellation) -> Bool {
-  constellation.positions().all(star => is_inked(tab, css("#chart"), on_chart(star)))
+fn shows(tab: BrowserTab, sight: Sight, constellation: Constellation) -> Bool {
+  sight.stars_of(constellation).all(star => is_inked(tab, sight.canvas, star))
 }
 
 test "an empty chart says how to fill it, and what's named turns up there" {
@@ -52,12 +46,8 @@ test "each constellation is on the chart where its stars are, and upright on its
     "14 stars, 94% alike. The brightest is Esharam.",
   ]
   for i, constellation in saved.constellations {
-    expect is_charted(tab, constellation)
-    to_figure = Fit.of(constellation.figure.corners, constellation.positions()).pose().inverse()
-    for star in constellation.positions() {
-      at = Point { x: 0.5, y: 0.5 } + to_figure.place(star) * (0.74 * 1.1 / 1000.0)
-      expect is_inked(tab, css("li:nth-child({i + 1}) canvas"), at)
-    }
+    expect shows(tab, on_chart(tab), constellation)
+    expect shows(tab, on_plate(tab, constellation, i + 1), constellation)
   }
 }
 
@@ -159,11 +149,10 @@ test "what doesn't fit in the middle of a name is dropped, and the rest and the 
 test "a name is written under its figure on the chart, and follows a renaming" {
   saved = atlas_of(["o", "i"])
   tab = open_with(saved, chart_address)
-  figure = geometry.Bounds.around(saved.constellations[1].positions().map(on_chart))
-  row = List.filled_by(40, i => Point {
-    x: figure.middle().x + F64(i) / 800.0,
-    y: figure.high.y + 0.016,
-  })
+  side = tab.bounding_box(css("#chart")).width
+  figure = geometry.Bounds.around(on_chart(tab).stars_of(saved.constellations[1]))
+  below = Point { x: figure.middle().x, y: figure.high.y }
+  row = List.filled_by(40, i => below + Point { x: F64(i) / 800.0, y: 0.016 } * side)
 
   before = row.count(at => is_inked(tab, css("#chart"), at))
   tab.click("Rename i")
@@ -177,9 +166,10 @@ test "letting one go rubs it off the chart, and Undo brings it back" {
   tab = open_with(saved, chart_address)
   tab.click("Let Pot go")
   expect saved_names(tab) == ["Puss"]
-  expect saved.constellations.map(it => is_charted(tab, it)) == [false, true]
+  expect saved.constellations.map(it => shows(tab, on_chart(tab), it)) == [false, true]
   tab.click("Undo")
-  expect plates(tab) == ["Puss", "Pot"] and saved.constellations.all(it => is_charted(tab, it))
+  expect plates(tab) == ["Puss", "Pot"]
+    and saved.constellations.all(it => shows(tab, on_chart(tab), it))
 }
 
 test "Undo can't bring back a constellation whose stars have been taken since" {
@@ -206,10 +196,10 @@ test "a plate leads to its constellation in the sky, even from the middle of a s
   expect close_up(saved.constellations[1]).all(star => is_lit(tab, star))
 }
 
-// Whether a dashed line runs straight up from the middle of the chart, toward these stars.
-fn has_dashes_below(tab: BrowserTab, stars: [Point]) -> Bool {
+// Whether a dashed line runs straight up from the middle of the chart, toward this constellation.
+fn has_dashes_below(tab: BrowserTab, shown: Constellation) -> Bool {
   side = tab.bounding_box(css("#chart")).width
-  figure = geometry.Bounds.around(stars.map(star => on_chart(star) * side))
+  figure = geometry.Bounds.around(on_chart(tab).stars_of(shown))
   (bottom, top) = (side / 2.0 - 10.0, figure.high.y)
   columns = List.filled_by(
     ((figure.high.x - figure.low.x) * 2.0).to_int_clamped(),
@@ -230,7 +220,7 @@ test "a long name that lands far from its figure is tied to it by dashes, on scr
   tab = open_page()
   for idea in ["Teapot", "Cat", "Boat", "Whale", "Rocket"] { find_and_name(tab, idea) }
 
-  boat = steps.saved_atlas(tab).constellations[2].positions()
+  boat = steps.saved_atlas(tab).constellations[2]
   tab.click("Star chart 5")
   next_frame()
   expect not has_dashes_below(tab, boat)
