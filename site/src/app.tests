@@ -1,11 +1,12 @@
 import test_tabs { becomes_true, css, wait }
 import ./rules/atlas { Atlas }
 import ./rules/geometry { Point }
+import ./rules/helpers { atlas_of }
 import ./rules/sky
 import ./rules/warp { Warp }
 import ./steps {
-  advice, atlas_of, close_up, draw, find_it, has_gold_near, has_line_near, is_lit, kite, kite_in,
-  landmarks, next_frame, night, open_page,
+  advice, close_up, draw, find_it, has_gold_near, has_line_near, is_lit, kite, kite_in, landmarks,
+  next_frame, night, open_page,
 }
 
 with test_tabs

@@ -2,6 +2,7 @@
 import json
 import test_tabs { BoundingBox, BrowserTab, css, wait }
 import ./rules/atlas { Name }
+import ./rules/helpers { atlas_of }
 import ./steps {
   chart_address, choose_copy, find_it, name_it, notices, open_page, open_with, plates, saved_names,
   triangles,
@@ -98,7 +99,7 @@ test "the drawing can be reached below a notice, and no notice is printed" {
 
 test "Undo says that a constellation is there already, if a copy has brought it back" {
   set_time_limit(120s)
-  first_copy = steps.atlas_of(["Teapot", "Cat"])
+  first_copy = atlas_of(["Teapot", "Cat"])
   tab = open_with(first_copy, chart_address)
   tab.click("Let Teapot go")
   choose_copy(tab, json.encode(first_copy))

@@ -4,13 +4,9 @@ import test_tabs {
   BrowserTab, TestColor, TestFile, becomes_true, css, open_blank_tab, open_tab, role, wait,
 }
 import ./rules/atlas { Atlas, Constellation, Name }
-import ./rules/figure { Figure }
 import ./rules/fit { Fit }
 import ./rules/geometry { Point, Pose }
-import ./rules/helpers { figure_of, find_of, path, triangle }
-import ./rules/matches { Match }
-import ./rules/samples { Sample }
-import ./rules/search { Search }
+import ./rules/helpers { best_match, figure_of, path, triangle }
 import ./rules/sky
 
 pub const chart_address = "/?view=chart"
@@ -100,10 +96,6 @@ pub fn kite_in(atlas: Atlas) -> Constellation {
   Constellation("Kite", figure, best_match(figure, atlas))
 }
 
-pub fn best_match(figure: Figure, atlas: Atlas) -> Match {
-  find_of(Search(figure, atlas.taken(), atlas.constellations.map(it => it.circle())))
-}
-
 // A canvas, and the pose that takes the sky to its pixels. The sizes that these are worked out from
 // are the tests' own, so that a slip in the page's is noticed.
 pub data Sight { canvas: Text, to_canvas: Pose }
@@ -163,17 +155,6 @@ pub fn saved_atlas(tab: BrowserTab) -> Atlas {
 
 pub fn saved_names(tab: BrowserTab) -> List<Text> {
   saved_atlas(tab).constellations.map(it => Text(it.name))
-}
-
-// The sample drawings, found one after another.
-pub fn atlas_of(names: [Name]) -> Atlas {
-  var filled = Atlas()
-  for i, name in names {
-    figure = figure_of(Sample.all[i % Sample.all.size].strokes())
-    expect filled.add(Constellation(name, figure, best_match(figure, filled)))
-  }
-
-  filled
 }
 
 // Each has the next three stars, from 11 on.

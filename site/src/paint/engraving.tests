@@ -4,11 +4,11 @@ import test_tabs { BrowserTab, TestColor, css }
 import ../rules/atlas { Atlas, Constellation }
 import ../rules/drawing { Drawing }
 import ../rules/geometry { polar }
-import ../rules/helpers { figure_of, path, traced, with_gesture, with_stroke }
+import ../rules/helpers { best_match, figure_of, path, traced, with_gesture, with_stroke }
 import ../rules/warp { Warp }
 import ../steps {
-  Sight, advice, best_match, draw, find_it, name_it, next_frame, on_night, on_paper, open_page,
-  open_with, saved_atlas,
+  Sight, advice, draw, find_it, name_it, next_frame, on_night, on_paper, open_page, open_with,
+  saved_atlas,
 }
 
 with test_tabs

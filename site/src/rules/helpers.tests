@@ -1,10 +1,11 @@
-import ./atlas { Constellation, Name }
+import ./atlas { Atlas, Constellation, Name }
 import ./camera
 import ./drawing { Drawing }
 import ./figure { Figure, Tracing }
 import ./geometry { Point }
 import ./gesture { Gesture }
 import ./matches { Match }
+import ./samples { Sample }
 import ./search { Search }
 import ./sky { StarId }
 
@@ -84,4 +85,19 @@ pub fn winner_of(take begun: Search) -> Match {
 // What the page shows for this search.
 pub fn find_of(take begun: Search) -> Match {
   finished(begun).find() else panic("the search found nothing")
+}
+
+pub fn best_match(figure: Figure, atlas: Atlas) -> Match {
+  find_of(Search(figure, atlas.taken(), atlas.constellations.map(it => it.circle())))
+}
+
+// The five ideas, found one after another as the page finds them, and given these names.
+pub fn atlas_of(names: [Name]) -> Atlas {
+  var filled = Atlas()
+  for i, name in names {
+    figure = figure_of(Sample.all[i % Sample.all.size].strokes())
+    expect filled.add(Constellation(name, figure, best_match(figure, filled)))
+  }
+
+  filled
 }

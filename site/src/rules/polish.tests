@@ -1,5 +1,4 @@
-import ./atlas { Atlas, Constellation }
-import ./helpers { figure_of, find_of, finished, path, winner_of }
+import ./helpers { atlas_of, figure_of, find_of, finished, path, winner_of }
 import ./samples { Sample }
 import ./search { Search }
 
@@ -17,21 +16,16 @@ fn in_empty_sky(drawing: [List<Point>]) -> Outcome {
   }
 }
 
-// The Rocket is symmetrical, so at another size, rounding picks other corners.
-fn as_on_page(idea: Sample) -> List<List<Point>> {
-  idea.strokes().map(stroke => stroke.map(point => point * 7.0))
-}
-
 // One stroke from left to right, through these heights.
 fn zigzag(heights: [Int]) -> List<List<Point>> {
   [path(List.filled_by(heights.size, i => (400 + 50 * i, heights[i])))]
 }
 
 test "of the five ideas in an empty sky, only the Rocket changes a star" {
-  expect in_empty_sky(as_on_page(:rocket))
+  expect in_empty_sky(Sample.rocket.strokes())
     == Outcome { changes: [(2589, 1674)], likeness: (95, 95), brightness: (56, 57) }
   for (idea, total) in [(Sample.teapot, 101), (:cat, 149), (:boat, 80), (:whale, 197)] {
-    outcome = in_empty_sky(as_on_page(idea))
+    outcome = in_empty_sky(idea.strokes())
     expect outcome.changes == [] and outcome.brightness == (total, total)
   }
 }
@@ -47,13 +41,7 @@ test "one of the two farthest corners may change" {
 }
 
 test "as the sky fills, a brighter star is passed over if it would make a figure too wide" {
-  var atlas = Atlas()
-  for idea in Sample.all {
-    figure = figure_of(as_on_page(idea))
-    find = find_of(Search(figure, atlas.taken(), atlas.constellations.map(it => it.circle())))
-    expect atlas.add(Constellation("Idea", figure, find))
-  }
-
+  atlas = atlas_of(["Teapot", "Cat", "Boat", "Whale", "Rocket"])
   finds = atlas.constellations.map(it => it.as_match())
   expect finds.map(it => Int(it.stars[0])) == [341, 2133, 42, 2333, 351]
   expect finds.map(it => Int(it.likeness)) == [95, 94, 97, 95, 94]

@@ -1,5 +1,4 @@
 // Drawings that the page can make by itself, for anyone who wants an idea or can't use a pointer.
-// Each fits in a square that reaches 50 from the origin.
 import math { tau }
 import ./geometry { Point }
 
@@ -11,7 +10,14 @@ pub table Sample | label: Str {
   rocket         | "Rocket"
 }
 
+// The idea as it's drawn on the pane. Trace this and not the pattern: the Rocket is symmetrical, so
+// at another size, rounding picks other corners.
 pub fn Sample.strokes(self) -> List<List<Point>> {
+  @pattern().map(stroke => stroke.map(point => point * 7.0))
+}
+
+// Each fits in a square that reaches 50 from the origin.
+pub fn Sample.pattern(self) -> List<List<Point>> {
   match self {
     :teapot => [
       curve([(-18, -16), (-28, -2), (-28, 16), (-16, 30)])

@@ -3,13 +3,13 @@ import test_tabs { becomes_true, css, wait }
 import ../rules/atlas { Atlas, Constellation }
 import ../rules/drawing { Drawing }
 import ../rules/geometry { Point }
-import ../rules/helpers { box, chart_of, triangle }
+import ../rules/helpers { atlas_of, box, chart_of, triangle }
 import ../rules/matches { Match }
 import ../rules/plain
 import ../rules/rescue
 import ../rules/sky
 import ../steps {
-  Sight, advice, atlas_of, chart_address, choose_copy, draw, find_and_name, find_it, kite, name_it,
+  Sight, advice, chart_address, choose_copy, draw, find_and_name, find_it, kite, name_it,
   next_frame, notices, open_page, open_with, plates, rename_it, save_copy, saved_atlas, saved_names,
 }
 

@@ -3,14 +3,14 @@ import ../rules/anchors
 import ../rules/artwork { Artwork }
 import ../rules/atlas { Atlas, Constellation }
 import ../rules/geometry { Pose }
-import ../rules/helpers { figure_of, find_of, house, path }
+import ../rules/helpers { atlas_of, best_match, figure_of, find_of, house, path }
 import ../rules/matches { Match }
 import ../rules/samples { Sample }
 import ../rules/search { Search }
 import ../rules/sky { StarId }
 import ../steps {
-  advice, atlas_of, best_match, draw, find_it, is_lit, kite, kite_in, name_it, on_night, open_page,
-  open_with, saved_atlas, saved_names,
+  advice, draw, find_it, is_lit, kite, kite_in, name_it, on_night, open_page, open_with,
+  saved_atlas, saved_names,
 }
 
 with test_tabs

@@ -2,11 +2,11 @@ import json
 import random
 import test_tabs { BrowserTab, css, role, wait }
 import ../rules/atlas { Atlas, Name }
-import ../rules/helpers { chart_of, triangle }
+import ../rules/helpers { atlas_of, chart_of, triangle }
 import ../rules/sky { StarId }
 import ../steps {
-  atlas_of, chart_address, dismiss_notices, find_and_name, notices, open_page, open_with,
-  open_with_text, plates, rename_it, saved_atlas, saved_names,
+  chart_address, dismiss_notices, find_and_name, notices, open_page, open_with, open_with_text,
+  plates, rename_it, saved_atlas, saved_names,
 }
 
 with test_tabs

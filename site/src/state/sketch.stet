@@ -30,7 +30,7 @@ pub var shown = 1.0
 var history = undo.History<Drawing>.new(max_steps: 200)
 
 pub live tracing = figure.trace(@strokes, least_size, chosen: @choices)
-pub live sample = Sample.all.first_where(idea => full_size(idea) == @strokes)
+pub live sample = Sample.all.first_where(idea => idea.strokes() == @strokes)
 pub live is_blank = @strokes.is_empty() and @wet.is_empty()
 pub live can_undo = @history.can_undo()
 pub live can_redo = @history.can_redo()
@@ -95,12 +95,8 @@ pub fn start_afresh() {
 }
 
 pub fn draw_sample(idea: Sample) {
-  change_to(Drawing.of(full_size(idea)))
+  change_to(Drawing.of(idea.strokes()))
   write_out()
-}
-
-fn full_size(idea: Sample) -> List<List<Point>> {
-  idea.strokes().map(stroke => stroke.map(point => point * 7.0))
 }
 
 pub fn take_back() {

@@ -2,10 +2,10 @@ import json
 import test_tabs { BoundingBox, BrowserTab, css, open_blank_tab, wait }
 import ../rules/atlas { Constellation }
 import ../rules/geometry { Point }
-import ../rules/helpers { chart_of }
+import ../rules/helpers { atlas_of, chart_of }
 import ../steps {
-  Sight, advice, atlas_of, chart_address, close_up, draw, find_and_name, find_it, is_lit, kite,
-  name_it, next_frame, on_chart, on_plate, open_page, open_with, plates, rename_it, saved_names,
+  Sight, advice, chart_address, close_up, draw, find_and_name, find_it, is_lit, kite, name_it,
+  next_frame, on_chart, on_plate, open_page, open_with, plates, rename_it, saved_names,
 }
 
 with test_tabs

@@ -2,8 +2,8 @@ import test_tabs { BrowserTab, css, open_blank_tab, wait }
 import ../rules/artwork { Artwork }
 import ../rules/atlas { Atlas, Constellation }
 import ../rules/camera
-import ../rules/helpers { figure_of, path }
-import ../steps { best_match, draw, find_it, is_lit, kite, kite_in, next_frame, open_page }
+import ../rules/helpers { best_match, figure_of, path }
+import ../steps { draw, find_it, is_lit, kite, kite_in, next_frame, open_page }
 
 with test_tabs
 

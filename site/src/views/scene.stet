@@ -17,7 +17,7 @@ import ../state/lookout
 import ../state/motion
 import ../state/sketch
 
-const hint = Sample.teapot.strokes()
+const hint = Sample.teapot.pattern()
 
 pub fn paint(ink: Pen, dome: HTMLCanvasElement, size: Point, seconds: F64) {
   to_screen = lookout.aim.pose().then(lookout.pane)
