@@ -21,6 +21,19 @@ function fullest(i) {
 
 const fullCopy = count => JSON.stringify({ constellations: Array.from({ length: count }, (_, i) => fullest(i)) });
 
+// Runs in the page.
+function fillStorage() {
+  let filler = "";
+  for (let step = 2 ** 23; step >= 1; step /= 2) {
+    try {
+      localStorage.setItem("filler", filler + "x".repeat(step));
+      filler += "x".repeat(step);
+    } catch (error) {
+      if (error.name !== "QuotaExceededError") throw error;
+    }
+  }
+}
+
 await withPage(async page => {
   const texts = selector => page.run(it => [...document.querySelectorAll(it)].map(found => found.textContent), selector);
   const stored = () => page.run(() => localStorage.getItem("atlas"));
@@ -34,6 +47,11 @@ await withPage(async page => {
   async function tabTo(label) {
     for (let i = 0; i < 5 && await focused() !== label; i++) await press("Tab", 9);
     assert.equal(await focused(), label);
+  }
+
+  async function dismiss() {
+    await page.click("Dismiss");
+    while ((await texts(".toast")).length > 0) await sleep(20);
   }
 
   // Gives the notice, and dismisses it.
@@ -50,8 +68,7 @@ await withPage(async page => {
     await page.frames(3);
     const notices = await texts(".toast");
     assert.equal(await focused(), "Add from a copy");
-    await page.click("Dismiss");
-    while ((await texts(".toast")).length > 0) await sleep(20);
+    await dismiss();
     return notices.join("|").replace(/\s*×/, "");
   }
 
@@ -97,6 +114,20 @@ await withPage(async page => {
   assert.doesNotMatch(await page.run(() => document.body.innerText), /couldn't be saved/);
   assert.match(await add(JSON.stringify(firstConstellations(3))), /^1 constellation was added/);
   assert.deepEqual(JSON.parse(await stored()), firstConstellations(3));
+
+  // In a browser that's full to the last byte, a damaged chart's text stays until there's room.
+  const [teapot, cat] = firstConstellations(2).constellations;
+  const five = JSON.stringify(firstConstellations(5));
+  await page.visit("/?view=chart", { constellations: [teapot, { ...cat, name: "" }] });
+  const damaged = await stored();
+  await dismiss();
+  await page.run(fillStorage);
+  assert.equal(await add(five), "This browser can't keep that copy. It may be full. Nothing was added.");
+  assert.deepEqual([await texts("h3"), await stored()], [["Teapot 1"], damaged]);
+  await page.run(() => localStorage.removeItem("filler"));
+  assert.equal(await add(five), "4 constellations were added. 1 was left out, because it's on your chart already.");
+  assert.deepEqual(JSON.parse(await stored()), JSON.parse(five));
+  assert.equal(await page.run(() => localStorage.getItem("atlas.unread")), damaged);
 
   await page.visit("/?view=chart");
   assert.equal(await add(fullCopy(90)), "90 constellations were added.");

@@ -1,6 +1,6 @@
 #!/usr/bin/env node
 // The pen runs dry after 3,000 points, and the fullest drawing can still be corrected, found and
-// kept.
+// kept. Undo runs out too, after 200 steps.
 import assert from "node:assert/strict";
 import { withPage } from "./support/page.mjs";
 
@@ -89,4 +89,23 @@ await withPage(async page => {
   assert.deepEqual(JSON.parse(saved).constellations.map(it => it.name), ["Snail"]);
   assert.ok(saved.length < 70_000, `it's saved in ${saved.length} bytes`);
   assert.match(await page.advice(), /^Draw anything/);
+
+  // The kite is the first of 201 steps, so it can't be undone.
+  await page.visit("/");
+  await draw([[640, 120], [760, 260], [640, 520], [520, 260], [640, 120]].map(([x, y]) => ({ x, y })));
+  for (let i = 0; i < 200; i++) {
+    for (const type of ["mousePressed", "mouseReleased"]) await mouse(type, { x: 640, y: 300 });
+  }
+
+  assert.match(await page.advice(), /^5 corners/);
+  const undo = () => page.run(() => {
+    const button = document.querySelector("[aria-label=Undo]"), canUndo = !button.disabled;
+    button.click();
+    return canUndo;
+  });
+
+  let presses = 0;
+  while (presses <= 200 && await undo()) presses++;
+  assert.equal(presses, 200);
+  assert.equal(await page.advice(), "4 corners, and each will need a star.");
 });

@@ -114,7 +114,7 @@ function expectNight(page, title, camera, named) {
     return 1 + (star.brightness >= 14 ? 3 : 1.1) * disc(star, scale);
   };
   const night = { selector: "#sky", sharpness: 2, lightness: 1, isStarlike: red => red > 90, extent };
-  return expectStars(page, title, night, { ...camera, scale, middle: { x: 640, y: 325 } });
+  return expectStars(page, title, night, { middle: { x: 640, y: 325 }, ...camera, scale });
 }
 
 // Bright stars have points, and a constellation's are bolder. Those in `circled` have a circle that
@@ -189,6 +189,18 @@ await withPage(async page => {
   await page.visit("/");
   await page.frames(20);
   await expectNight(page, "the first view", home, new Set());
+
+  // Even with Draw, the right button drags the sky. A page test can't hold that button down.
+  for (const [type, x, y] of [["mousePressed", 600, 300], ["mouseMoved", 650, 330], ["mouseReleased", 650, 330]]) {
+    await page.send("Input.dispatchMouseEvent", { type, x, y, button: "right", buttons: type === "mouseReleased" ? 0 : 2 });
+  }
+
+  await page.frames(1);
+  await expectNight(page, "after a drag", { ...home, middle: { x: 690, y: 355 } }, new Set());
+  assert.match(await page.advice(), /^Draw anything/);
+  assert.ok(await page.run(() => document.querySelector("[aria-label=Undo]").disabled));
+
+  await page.visit("/");
   await page.click("Teapot");
   await page.frames(15);
   await expectNight(page, "under a drawing", home, new Set());

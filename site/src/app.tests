@@ -24,6 +24,14 @@ test "the stars are painted where the sky has them, and a drag carries them alon
   expect advice(tab) == invitation
 }
 
+test "the hand's advice is for an empty night, and gives way to a drawing's" {
+  tab = open_page()
+  tab.click("Look around")
+  expect advice(tab) == "Drag the sky to look around, and scroll or pinch to zoom."
+  tab.click("Boat")
+  expect advice(tab) == "9 corners, and each will need a star."
+}
+
 test "a drawing shows under the pointer with its corners ringed, and leaves the sky still" {
   tab = open_page()
   draw(tab, kite)

@@ -247,6 +247,24 @@ test "a copy that the browser can't keep is refused, and a change that's unsaved
   expect saved_names(tab) == [name, "The Cat"]
 }
 
+test "a damaged chart in a full browser is as it was after a copy, which fits once there's room" {
+  set_time_limit(120s)
+  damaged = json.encode(atlas_of(["Teapot", "Cat"])).replace("Cat", "")
+  five = atlas_of(["Teapot", "Cat", "Boat", "Whale", "Rocket"])
+  tab = steps.open_with_text(damaged, chart_address)
+  steps.dismiss_notices(tab)
+  tab.set_storage_full(true)
+  choose_copy(tab, json.encode(five))
+  expect notices(tab) == ["This browser can't keep that copy. It may be full. Nothing was added."]
+  expect plates(tab) == ["Teapot"] and tab.stored(:local, "atlas") == damaged
+  steps.dismiss_notices(tab)
+  tab.set_storage_full(false)
+  choose_copy(tab, json.encode(five))
+  expect notices(tab)
+    == ["4 constellations were added. 1 was left out, because it's on your chart already."]
+  expect saved_atlas(tab) == five and tab.stored(:local, "atlas.unread") == damaged
+}
+
 test "a figure that crosses the rim stays where it is, whether it was saved or comes from a copy" {
   set_time_limit(120s)
   var drawn = helpers.with_stroke(Drawing(), helpers.house)
@@ -286,6 +304,20 @@ test "a kite that has stars of two constellations is told of both" {
   expect notices(tab) == [
     "0 constellations were added. 1 was left out, because another constellation has some of its stars."
       + " Kite was left out because Teapot and Cat have some of its stars.",
+  ]
+}
+
+test "of many teapots on the same stars, the notice names ten and counts any more" {
+  set_time_limit(120s)
+  (count, ending) = each((11, ""), (12, " 1 more was left out for the same reason."))
+  teapot = json.encode(atlas_of(["Teapot"]).constellations[0])
+  tab = open_page(address: chart_address)
+  choose_copy(tab, chart_of(List.filled_by(count, i => teapot.replace("Teapot", "Pot {i + 1}"))))
+  lines = List.filled_by(10, i => " Pot {i + 2} was left out because Pot 1 has some of its stars.")
+  expect plates(tab) == ["Pot 1"]
+  expect notices(tab) == [
+    "1 constellation was added. {count - 1} were left out,"
+      + " because other constellations have some of their stars.{lines.join("")}{ending}",
   ]
 }
 

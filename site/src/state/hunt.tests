@@ -1,5 +1,4 @@
 import test_tabs { BrowserTab, becomes_true, css, wait }
-import ../rules/anchors
 import ../rules/artwork { Artwork }
 import ../rules/atlas { Atlas, Constellation }
 import ../rules/geometry { Pose }
@@ -187,28 +186,59 @@ test "a house that has corners on one side only is whole on the chart" {
   }
 }
 
-test "a drawing that would cross the rim on the only stars left is told so, until it's changed" {
-  set_time_limit(180s)
-  tab = open_with(atlas_on(all_but_two_by_the_rim()), "/")
-
-  // Its corners are the ends of the bar, so either way up, one end of the post sticks out.
+// Only stars 2 and 319 are free, and both are by the rim. The cross's corners are the ends of its
+// bar, so either way up, one end of its post sticks out.
+fn look_for_cross_by_the_rim() -> BrowserTab {
+  taken = List.filled_by(sky.star_count, i => StarId(i)).filter(star => star != 2 and star != 319)
+  tab = open_with(atlas_on(taken), "/")
   draw(tab, [(490, 320), (790, 320)])
   draw(tab, [(640, 120), (640, 520)])
   tab.click("Corners")
   for ring in [(640, 120), (640, 520)] { draw(tab, [ring]) }
   tab.click("Find it in the stars")
   expect becomes_true(30s, () => advice(tab).starts_with("2 corners"))
-  expect advice(tab).contains("part of it would be outside the sky") and steps.notices(tab) == []
+  tab
+}
+
+const rim_advice = "2 corners. On the stars that are left, part of it would be outside the sky. "
+  + "Let a constellation go, or try other corners."
+
+fn is_advice_marked(tab: BrowserTab) -> Bool { tab.is_visible(css(".dock .refused")) }
+
+test "a drawing that would cross the rim on the only stars left is told so, until it's changed" {
+  set_time_limit(180s)
+  tab = look_for_cross_by_the_rim()
+  expect advice(tab) == rim_advice and is_advice_marked(tab) and steps.notices(tab) == []
   tab.resize(375, 667)
   dock = tab.bounding_box(css(".dock"))
   tab.click("Undo")
   expect advice(tab).starts_with("3 corners. Tap a ring") and tab.bounding_box(css(".dock")) == dock
+
+  // Changing it back doesn't bring the advice back.
+  tab.click("Redo")
+  expect advice(tab).starts_with("2 corners. Tap a ring") and not is_advice_marked(tab)
 }
 
-fn all_but_two_by_the_rim() -> List<StarId> {
-  every_star = List.filled_by(sky.star_count, i => StarId(i))
-  outer = every_star.filter(star => sky.position(star).length() > 970.0)
-  second =
-    outer.first_where(star => anchors.is_good_width(outer[0], star)) else panic("there's one")
-  every_star.filter(star => star != outer[0] and star != second)
+test "the rim's advice gives way to a refusal for a while, and lasts until the chart changes" {
+  set_time_limit(240s)
+  tab = look_for_cross_by_the_rim()
+  tab.set_frame_rate(1)
+  draw(tab, [(490, 320)])
+  expect advice(tab) == "2 corners. That would leave too few. A picture needs at least two."
+  expect is_advice_marked(tab)
+  wait(6s)
+  expect advice(tab) == rim_advice
+  tab.click("Draw")
+  expect advice(tab) == rim_advice
+
+  // It outlasts another search that's stopped.
+  tab.click("Find it in the stars")
+  expect advice(tab).starts_with("Trying")
+  tab.press("escape")
+  expect advice(tab) == rim_advice
+
+  tab.click("Star chart 186")
+  tab.click(css(`li:first-child [aria-label^="Let"]`))
+  tab.click("Back to the tent")
+  expect advice(tab) == "2 corners, and each will need a star." and not is_advice_marked(tab)
 }

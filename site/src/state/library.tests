@@ -56,6 +56,12 @@ test "a blanked name costs one constellation, and the others outlast the next sa
   expect saved_atlas(tab).constellations[..2] == [whole.constellations[0], whole.constellations[2]]
 }
 
+test "a constellation that's saved twice is shown once, and the other is reported" {
+  [teapot, cat] = atlas_of(["Teapot", "Cat"]).constellations else panic("there are two")
+  tab = open_with_text(chart_of([teapot, cat, teapot].map(it => json.encode(it))), chart_address)
+  expect plates(tab) == ["Teapot", "Cat"] and notices(tab) == [one_left_out]
+}
+
 fn saved_triangle(name: Name, stars: [StarId]) -> Text { json.encode(triangle(name, stars)) }
 
 // Each of these is the entry with something wrong, that leaves the list round it whole.

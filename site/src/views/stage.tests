@@ -262,6 +262,40 @@ test "a correction that's interrupted changes nothing" {
   expect shows_corners(tab, box_corners)
 }
 
+test "a mouse that's let go on the night ends a finger's stroke, and cancels its correction" {
+  tab = correcting(box)
+  (tool, spots) = each(("Draw", box_corners[..] + [(540, 140)]), ("Corners", box_corners.list()))
+  tab.click(tool)
+  tab.point_at(css(".dock p"), 5.0, 5.0)
+  tab.pointer_down()
+  tab.finger_down(night, 440.0, 140.0)
+  tab.finger_move(night, 540.0, 140.0)
+  tab.point_at(night, 900.0, 300.0)
+  tab.pointer_up()
+  tab.finger_move(night, 640.0, 300.0)
+  tab.finger_up()
+  tab.click("Undo")
+  expect tab.is_disabled("Undo") == (tool == "Corners")
+  tab.click("Redo")
+  expect advice(tab).starts_with("{spots.size} corners") and landmarks().all(at => is_lit(tab, at))
+}
+
+test "a stroke that was cut off by leaving the tent is carried on by a press that begins none" {
+  tab = open_page(address: steps.chart_address)
+  tab.click("Back to the tent")
+  next_frame()
+  tab.point_at(night, 500.0, 200.0)
+  tab.pointer_down()
+  tab.point_at(night, 700.0, 200.0)
+  tab.back()
+  tab.pointer_up()
+  tab.forward()
+  next_frame()
+  expect tab.is_disabled("Undo")
+  draw(tab, [(100, 250), (700, 500)])
+  expect shows_corners(tab, [(500, 200), (700, 200), (700, 500)])
+}
+
 test "a ring that's let go over the controls is refused, and isn't left hanging" {
   tab = correcting(box)
   draw(tab, [(440, 500), (640, 700)])
@@ -282,6 +316,16 @@ test "a stroke that crowds the child's corner drops the page's, and the page say
   expect not tab.is_visible(css(".toast"))
   tab.click("Redo")
   expect tab.has_text(css(".toast"), "was dropped")
+}
+
+test "a stroke that crowds two corners drops both, and the page counts them" {
+  tab = correcting(box)
+  for spot in [(490, 140), (490, 500)] { draw(tab, [spot]) }
+  tab.click("Draw")
+  draw(tab, [(840, 500), (1040, 500)])
+  expect steps.notices(tab)
+    == ["Your drawing grew, so 2 corners that were too close to others were dropped."]
+  expect shows_corners(tab, [(490, 140), (840, 140), (490, 500), (840, 500), (1040, 500)])
 }
 
 test "a stroke that leaves the corners bunched has them picked afresh, and the page says so" {
