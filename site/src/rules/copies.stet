@@ -3,7 +3,7 @@ import ./atlas { Constellation }
 import ./drawing
 import ./figure { Figure }
 import ./fit { Fit }
-import ./rescue
+import ./merging
 
 const max_bytes = 10 * 1024 * 1024
 
@@ -20,7 +20,7 @@ pub fn check_size(bytes: Int) {
 pub fn read(file: [u8]) -> List<Constellation?> {
   // One bad byte in a name shouldn't cost the whole copy.
   text = (file.strip_prefix("\u{feff}") else file).utf8_lossy()
-  entries = rescue.entries_in(text) else fail why_unlisted(text.trim())
+  entries = merging.entries_in(text) else fail why_unlisted(text.trim())
   if entries.is_empty() { fail Refusal.no_constellations }
   entries.map(entry => if entry is some(it) and could_be_drawn(it) { entry } else { none })
 }

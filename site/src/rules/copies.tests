@@ -9,7 +9,7 @@ fn kite_and_sail() -> List<Constellation?> {
   [triangle("Kite 🌟", [11, 12, 13]), triangle("Sail", [14, 15, 16])]
 }
 
-fn sound_copy() -> Text { json.encode(rescue.onto(Atlas(), kite_and_sail()).atlas) }
+fn sound_copy() -> Text { json.encode(merging.onto(Atlas(), kite_and_sail()).atlas) }
 
 test "a copy reads back, even once an editor has laid it out or marked it" {
   text = sound_copy()
@@ -78,6 +78,6 @@ test "what the page can find is never taken for damage, even if it used all the 
   expect figures.any(it => it.strokes[0].size == 3000)
   for traced in figures {
     found = Constellation("Mine", traced, find_of(Search(traced, Set(), [])))
-    expect read(json.encode(rescue.onto(Atlas(), [found]).atlas)) == [found]
+    expect read(json.encode(merging.onto(Atlas(), [found]).atlas)) == [found]
   }
 }

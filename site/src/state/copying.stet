@@ -4,7 +4,7 @@ import json
 import widgets/toasts
 import ../rules/atlas { Atlas, Constellation }
 import ../rules/copies { Refusal }
-import ../rules/rescue { Omission, Rescue }
+import ../rules/merging { Merge }
 import ./library
 
 // A notice names this many of those that are left out for a taken star, and counts the rest.
@@ -25,14 +25,14 @@ pub action add_from(file: File) {
 fn add_or_refuse(file: File) {
   copies.check_size(Files.size(file))
   entries = copies.read(await Files.read_bytes(file) else fail Refusal.unopened)
-  outcome = library.add_all(entries) else fail Refusal.no_room
-  notice = report(entries.size - outcome.left_out.size, outcome)
+  merge = library.add_all(entries) else fail Refusal.no_room
+  notice = report(merge)
 
   // A large copy takes seconds to paint, which would use up the notice's time.
   await next_draw()
 
   // A child who missed a loss might throw the copy away, so that stays until it's dismissed.
-  if outcome.left_out.is_empty() {
+  if merge.left_out.is_empty() {
     toasts.show(notice, kind: :success, duration: 10s)
   } else {
     toasts.show(notice, kind: :warning, duration: 0s)
@@ -49,18 +49,35 @@ table reason_for(refusal: Refusal) -> Str {
   :no_room           => "This browser can't keep that copy. It may be full."
 }
 
-fn report(added: Int, outcome: Rescue) -> Text {
-  var notice = "{added.with_noun("constellation was", "constellations were")} added."
-  for omission in Omission.all {
-    count = outcome.left_out.count(it => it == omission)
-    if count > 0 {
-      notice.add(" {count.with_commas()} {what_became_of(omission, count)}")
-    }
+fn report(merge: Merge) -> Text {
+  blocked =
+    merge.left_out.filter_map(it => if it is :stars_taken(newcomer) { newcomer } else { none })
+  reasons = [
+    (
+      merge.left_out.count(it => it is :damaged),
+      "couldn't be read, so it was left out.",
+      "couldn't be read, so they were left out.",
+    ),
+    (
+      merge.left_out.count(it => it is :already_there),
+      "was left out, because it's on your chart already.",
+      "were left out, because they're on your chart already.",
+    ),
+    (
+      blocked.size,
+      "was left out, because another constellation has some of its stars.",
+      "were left out, because other constellations have some of their stars.",
+    ),
+  ]
+
+  var notice = "{merge.added.with_noun("constellation was", "constellations were")} added."
+  for (count, of_one, of_many) in reasons {
+    if count > 0 { notice.add(" {count.with_noun(of_one, of_many)}") }
   }
 
-  named = outcome.blocked[..min(outcome.blocked.size, max_named)]
-  for newcomer in named { notice.add("\n{who_blocked(newcomer, outcome.atlas)}") }
-  rest = outcome.blocked.size - named.size
+  named = blocked[..min(blocked.size, max_named)]
+  for newcomer in named { notice.add("\n{who_blocked(newcomer, merge.atlas)}") }
+  rest = blocked.size - named.size
   if rest > 0 {
     notice.add("\n{rest.with_noun("more was", "more were")} left out for the same reason.")
   }
@@ -78,13 +95,4 @@ fn who_blocked(newcomer: Constellation, chart: Atlas) -> Text {
   last = holders.pop() else panic("a blocked constellation has a star that's held")
   have = if holders.is_empty() { "{last} has" } else { "{holders.join(", ")} and {last} have" }
   "{atlas.mention(newcomer.name)} was left out because {have} some of its stars."
-}
-
-table what_became_of(omission: Omission, count: Int) -> Str {
-  :damaged       | 1 => "couldn't be read, so it was left out."
-  :damaged       | _ => "couldn't be read, so they were left out."
-  :already_there | 1 => "was left out, because it's on your chart already."
-  :already_there | _ => "were left out, because they're on your chart already."
-  :stars_taken   | 1 => "was left out, because another constellation has some of its stars."
-  :stars_taken   | _ => "were left out, because other constellations have some of their stars."
 }

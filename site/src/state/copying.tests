@@ -5,8 +5,8 @@ import ../rules/drawing { Drawing }
 import ../rules/geometry { Point }
 import ../rules/helpers { atlas_of, box, chart_of, triangle }
 import ../rules/matches { Match }
+import ../rules/merging
 import ../rules/plain
-import ../rules/rescue
 import ../rules/sky
 import ../steps {
   Sight, advice, chart_address, choose_copy, draw, find_and_name, find_it, kite, name_it,
@@ -332,7 +332,7 @@ fn random_triangles(edit rng: random.Rng, prefix: Str, count: Int) -> List<Const
 test "whatever the charts, the notice names the first ten left out, each with all of its holders" {
   set_time_limit(120s)
   var rng = random.new(each(0..3))
-  own = rescue.onto(Atlas(), random_triangles(edit rng, "Own", 6).map(it => some(it))).atlas
+  own = merging.onto(Atlas(), random_triangles(edit rng, "Own", 6).map(it => some(it))).atlas
   tab = open_with(own, chart_address)
   for count in [4, 11, 12, 13, 14, 30] {
     tab.store(:local, "atlas", json.encode(own))

@@ -3,7 +3,8 @@ import storage
 import widgets/toasts
 import ../rules/artwork { Artwork }
 import ../rules/atlas { Atlas, Constellation, Name }
-import ../rules/rescue { Rescue }
+import ../rules/merging { Merge }
+import ../rules/rescue
 
 const saved_key = "atlas"
 
@@ -21,7 +22,7 @@ fn read_damaged_text() -> Text? {
   if @saved.is_unreadable { Storage.get(:local, saved_key) } else { none }
 }
 
-fn rescue_from(text: Text?) -> Rescue? { rescue.from_text(try text) }
+fn rescue_from(text: Text?) -> Merge? { rescue.from_text(try text) }
 
 fn check_for_damage() {
   @saved.read_again()
@@ -97,15 +98,15 @@ pub fn add(constellation: Constellation) -> Bool { change(it => it.add(constella
 
 // Adds those that it can, and gives the reason for each of the rest. A damaged one is none. If the
 // browser can't keep them, this adds nothing and gives none.
-pub fn add_all(newcomers: [Constellation?]) -> Rescue? {
+pub fn add_all(newcomers: [Constellation?]) -> Merge? {
   // With nothing to add, even a damaged chart stays as it's saved.
   check_for_damage()
-  trial = rescue.onto(@current, newcomers)
-  if trial.left_out.size == newcomers.size { return trial }
+  trial = merging.onto(@current, newcomers)
+  if trial.added == 0 { return trial }
 
   (added, outcome) = try_change(it => {
     own = it.constellations.size
-    joined = rescue.onto(it, newcomers)
+    joined = merging.onto(it, newcomers)
     it = joined.atlas
     (it.constellations[own..].list(), joined)
   })
