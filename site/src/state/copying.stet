@@ -6,12 +6,13 @@ import ../rules/atlas { Atlas, Constellation }
 import ../rules/copies { Refusal }
 import ../rules/merging { Merge }
 import ./library
+import ./saving
 
 // A notice names this many of those that are left out for a taken star, and counts the rest.
 const max_named = 10
 
 pub fn save() {
-  Files.download(File([json.encode(library.current)], "star-chart.json", type: "application/json"))
+  Files.download(File([json.encode(saving.chart)], "star-chart.json", type: "application/json"))
 }
 
 pub action add_from(file: File) {

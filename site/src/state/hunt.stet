@@ -10,6 +10,7 @@ import ../rules/search { Search }
 import ./library
 import ./lookout
 import ./motion
+import ./saving
 import ./sketch
 
 const max_stars_a_frame = 100
@@ -44,7 +45,7 @@ pub var typed_name = ""
 pub var is_off_sky = false
 
 task forget_off_sky {
-  restart on sketch.tracing, library.current
+  restart on sketch.tracing, saving.chart
 
   @is_off_sky = false
 }
@@ -95,8 +96,8 @@ action look_for(tracing: Tracing) {
   restart if running
 
   lookout.glide(Camera.whole_sky(lookout.aim.turn), 900ms)
-  others = library.current.constellations.map(it => it.circle())
-  var seeker = Search(tracing.figure, library.current.taken(), others)
+  others = saving.chart.constellations.map(it => it.circle())
+  var seeker = Search(tracing.figure, saving.chart.taken(), others)
   await sweep(edit seeker, tracing)
   best = seeker.find() else {
     @is_off_sky = seeker.has_met_rim

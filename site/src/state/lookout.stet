@@ -2,7 +2,7 @@
 import extra/gestures { Motion }
 import ../rules/camera { Camera }
 import ../rules/geometry { Point, Pose }
-import ./library
+import ./gallery
 import ./motion
 import ./sketch
 
@@ -10,7 +10,7 @@ import ./sketch
 pub const home = Camera { center: Point { x: 120.0, y: -20.0 }, span: 640.0, turn: -1.1 }
 
 // Someone who comes back is looking at the last thing that they named.
-pub var aim = library.entries.last().map(entry => entry.artwork.wide_view()) else home
+pub var aim = gallery.entries.last().map(entry => entry.artwork.wide_view()) else home
 
 // What a drag on the sky does.
 pub type Tool = draw | look | corners

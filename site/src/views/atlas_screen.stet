@@ -4,7 +4,9 @@ import icons { Icon }
 import uploads { FileButton }
 import ../paint/chart
 import ../state/copying
+import ../state/gallery
 import ../state/library
+import ../state/saving
 import ./plate { Plate }
 
 action save_picture() {
@@ -45,7 +47,7 @@ pub view AtlasScreen() {
         </p>
       }
       <ul tabindex="-1">
-        for entry in library.entries key entry.constellation.stars { <Plate entry={entry}/> }
+        for entry in gallery.entries key entry.constellation.stars { <Plate entry={entry}/> }
       </ul>
     </section>
   </main>
@@ -53,11 +55,11 @@ pub view AtlasScreen() {
 
 view Chart() {
   task repaint {
-    restart on library.current
+    restart on saving.chart
 
     await next_draw()
     canvas = document.element("canvas#chart")
-    chart.paint(canvas, library.entries.map(entry => (entry.constellation.name[..], entry.artwork)))
+    chart.paint(canvas, gallery.entries.map(entry => (entry.constellation.name[..], entry.artwork)))
   }
 
   <canvas

@@ -5,8 +5,9 @@ import router
 import widgets/dialog { Dialog }
 import ../paint/chart
 import ../rules/atlas { Constellation }
+import ../state/gallery { Entry }
 import ../state/hunt
-import ../state/library { Entry }
+import ../state/library
 import ./icon_button { IconButton }
 import ./name_field { NameField }
 

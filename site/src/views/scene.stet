@@ -11,8 +11,9 @@ import ../rules/inking { Inking }
 import ../rules/samples { Sample }
 import ../rules/sky
 import ../rules/warp { Warp }
+import ../state/gallery { Entry }
 import ../state/hunt { Find, Progress, Reveal }
-import ../state/library { Entry }
+import ../state/library
 import ../state/lookout
 import ../state/motion
 import ../state/sketch
@@ -36,7 +37,7 @@ pub fn paint(ink: Pen, dome: HTMLCanvasElement, size: Point, seconds: F64) {
 // The named constellations stand back while a new one is being made.
 fn paint_atlas(ink: Pen, to_screen: Pose, size: Point) {
   style = Style { palette: :starlight, to_screen, opacity: if sketch.is_blank { 1.0 } else { 0.3 } }
-  for Entry { constellation, artwork: picture } in library.entries {
+  for Entry { constellation, artwork: picture } in gallery.entries {
     distance = to_screen.place(picture.circle.center).distance(size / 2.0)
     if distance > size.length() / 2.0 + picture.circle.radius * to_screen.scale() { continue }
     engraving.paint(ink, picture, style)
