@@ -41,13 +41,15 @@ pub live is_drawing = @phase is :drawing
 // It outlasts a search that has to be run again.
 pub var typed_name = ""
 
-// Whether the last search had stars for the drawing, but none that would keep it in the sky.
-pub var is_off_sky = false
+// Whether a search had stars for the drawing, but none that would keep it in the sky. That holds
+// until the drawing or the chart changes.
+pub live has_met_rim = remember_rim.running
 
-task forget_off_sky {
-  restart on sketch.tracing, saving.chart
+action remember_rim() {
+  restart if running
 
-  @is_off_sky = false
+  (tracing, chart) = (sketch.tracing, saving.chart)
+  await until sketch.tracing != tracing or saving.chart != chart
 }
 
 var view_before = lookout.home
@@ -100,8 +102,10 @@ action look_for(tracing: Tracing) {
   var seeker = Search(tracing.figure, saving.chart.taken(), others)
   await sweep(edit seeker, tracing)
   best = seeker.find() else {
-    @is_off_sky = seeker.has_met_rim
-    if not @is_off_sky {
+    if seeker.has_met_rim {
+      remember_rim()
+    } else {
+      remember_rim.stop()
       toasts.show("Too few stars are left for that. Try fewer corners, or let a constellation go.")
     }
 

@@ -5,50 +5,19 @@ import ../rules/samples { Sample }
 import ../state/hunt { Progress }
 import ../state/lookout
 import ../state/sketch
+import ./advice
 import ./icon_button { IconButton }
 import ./name_field { NameField }
 
 pub view Dock() {
   <section class="dock" aria-label="Controls" tabindex="-1">
-    <p role="status" class.refused={@is_refused or hunt.is_off_sky}>{@advice}</p>
+    <p role="status" class.refused={advice.setback is not none}>{advice.words}</p>
     match hunt.phase {
       :drawing => <Drawing/>
       :searching(progress) => <Searching progress={progress}/>
       :found(_) => <Naming/>
     }
   </section>
-}
-
-live advice = match hunt.phase {
-  :drawing => @drawing_advice
-  :searching(_) => "Trying it all over the sky, large and small, every way up…"
-  :found(find) if hunt.showing.swung < 1.0 =>
-    "There it is, the best of {find.tries.with_commas()} tries…"
-  :found(find) => "Found! {find.best.description()}"
-}
-
-live is_refused = lookout.tool == :corners and sketch.refusal is not none
-
-const gestures = "Tap a ring to remove it, or the drawing to add one. "
-  + "Drag a ring to move it, or onto another to join or part them."
-
-const off_sky = "On the stars that are left, part of it would be outside the sky. "
-  + "Let a constellation go, or try other corners."
-
-live drawing_advice = if hunt.is_off_sky and not @is_refused and sketch.tracing is some(tracing) {
-  "{tracing.figure.corners.size} corners. {off_sky}"
-} else if lookout.tool == :corners and sketch.tracing is some(tracing) {
-  "{tracing.figure.corners.size} corners. {sketch.refusal?.reason else gestures}"
-} else if sketch.is_out_of_ink {
-  "The pen has run dry. Undo a stroke, or find what you have."
-} else if sketch.tracing is some(tracing) {
-  "{tracing.figure.corners.size} corners, and each will need a star."
-} else if not sketch.strokes.is_empty() {
-  "That's too small to find. Keep drawing."
-} else if lookout.tool == :look {
-  "Drag the sky to look around, and scroll or pinch to zoom."
-} else {
-  "Draw anything on the night, or borrow an idea."
 }
 
 // The tools keep their places, so that Undo can be pressed again and again.
