@@ -16,6 +16,7 @@ var drawn = Drawing()
 
 pub live strokes = @drawn.strokes
 pub live wet = @drawn.wet
+pub live is_pen_down = not @wet.is_empty()
 live choices = @drawn.choices
 
 // The tap or drag that's being made with the Corners tool.
@@ -31,7 +32,7 @@ var history = undo.History<Drawing>.new(max_steps: 200)
 
 pub live tracing = figure.trace(@strokes, least_size, chosen: @choices)
 pub live sample = Sample.all.first_where(idea => idea.strokes() == @strokes)
-pub live is_blank = @strokes.is_empty() and @wet.is_empty()
+pub live is_blank = @strokes.is_empty() and not @is_pen_down
 pub live can_undo = @history.can_undo()
 pub live can_redo = @history.can_redo()
 pub live is_corrected = @choices is not none
@@ -44,9 +45,7 @@ pub fn put_pen_down(point: Point) {
 
 pub fn move_pen(point: Point) { @drawn.move_pen(point) }
 
-pub fn lift_pen() {
-  if not @wet.is_empty() { change_to(@drawn.with_pen_lifted()) }
-}
+pub fn lift_pen() { change_to(@drawn.with_pen_lifted()) }
 
 // `pixel` is how long a pixel of the window is on the pane.
 pub fn begin_correction(point: Point, pixel: F64) {
@@ -58,7 +57,8 @@ pub fn move_correction(point: Point) {
   if edit @correction is some(gesture) { gesture.move_to(point) }
 }
 
-pub fn end_correction() {
+pub fn end_correction(point: Point) {
+  move_correction(point)
   gesture = @correction.take() else return
   @refusal = none
   correct(gesture) catch reason { refuse(reason) }
@@ -100,7 +100,7 @@ pub fn draw_sample(idea: Sample) {
 }
 
 pub fn take_back() {
-  is_under_way = not @wet.is_empty() or @correction is not none
+  is_under_way = @is_pen_down or @correction is not none
   cancel()
   if is_under_way { return }
   show_all()

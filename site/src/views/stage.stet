@@ -26,48 +26,70 @@ fn keep_painting(canvas: HTMLCanvasElement) {
   }
 }
 
+// What a press does. With Draw, one that's on the scenery neither draws nor drags the sky.
+type Meaning = stroke | correction | on_scenery | look
+
+data Press { pointer: Int, meaning: Meaning }
+
+fn on_pane(event: PointerEvent) -> Point { lookout.on_pane(event.x, event.y) }
+
 pub view Stage() {
   var pointers = gestures.Pointers.new()
   live can_draw = hunt.is_drawing and lookout.tool == :draw
   live can_correct = hunt.is_drawing and lookout.tool == :corners
 
-  // The pointer that's drawing or correcting, if one is. Any other drags the sky.
-  var pen_id: Int? = none
+  // Only the latest press can draw or correct, so a second finger turns either into a pinch.
+  var latest: Press? = none
 
-  // A second finger turns a stroke or a correction into a pinch.
+  fn meaning_of(event: PointerEvent) -> Meaning {
+    if @latest is some(it) and it.pointer == event.id { it.meaning } else { :look }
+  }
+
+  fn choose_meaning(event: PointerEvent) -> Meaning {
+    if event.button != 0 or @pointers.count() != 1 { return :look }
+    if @can_correct { return :correction }
+    if not @can_draw { return :look }
+    if tent.covers(event.client_x, event.client_y) { :on_scenery } else { :stroke }
+  }
+
   fn press(event: PointerEvent) {
     @pointers.press(event)
-    if (@can_draw or @can_correct) and event.button == 0 and @pointers.count() == 1 {
-      @pen_id = event.id
-      at = lookout.on_pane(event.x, event.y)
-      if @can_correct {
-        sketch.begin_correction(at, 1.0 / lookout.pane.scale())
-      } else if not tent.covers(event.client_x, event.client_y) {
-        sketch.put_pen_down(at)
-      }
-    } else {
-      @pen_id = none
-      sketch.cancel()
+    meaning = choose_meaning(event)
+    match meaning {
+      :stroke => sketch.put_pen_down(on_pane(event))
+      :correction => sketch.begin_correction(on_pane(event), 1.0 / lookout.pane.scale())
+      :on_scenery => {}
+      :look => sketch.cancel()
+    }
+
+    // A stroke that was cut off by leaving the tent may still be wet, and this carries it on.
+    @latest = Press {
+      pointer: event.id,
+      meaning: if sketch.is_pen_down { :stroke } else { meaning },
     }
   }
 
   fn move(event: PointerEvent) {
     drag = @pointers.move(event)
-    if @pen_id == event.id {
-      at = lookout.on_pane(event.x, event.y)
-      sketch.move_pen(at)
-      sketch.move_correction(at)
-    } else {
-      lookout.follow(drag else return)
+    match meaning_of(event) {
+      :stroke => sketch.move_pen(on_pane(event))
+      :correction => sketch.move_correction(on_pane(event))
+      :on_scenery => {}
+      :look => lookout.follow(drag else return)
     }
   }
 
+  // A pointer that was pressed elsewhere may lift here. That ends a stroke as it stands, but
+  // cancels a correction.
   fn lift(event: PointerEvent) {
     @pointers.lift(event)
-    sketch.lift_pen()
-    if @pen_id != event.id or not @can_correct { return sketch.cancel() }
-    sketch.move_correction(lookout.on_pane(event.x, event.y))
-    sketch.end_correction()
+    if sketch.is_pen_down {
+      sketch.lift_pen()
+    } else if meaning_of(event) == :correction and @can_correct {
+      sketch.end_correction(on_pane(event))
+    } else {
+      sketch.cancel()
+    }
   }
 
   <canvas
