@@ -48,11 +48,12 @@ pub fn paint_outline(ink: Pen, outline: Inking, style: Style) {
   }
 
   stroke(ink, style.palette.figure, 0.95 * style.opacity, 1.1 * style.weight())
-  paint_rings(ink, outline.rings, style)
+  paint_taps(ink, outline.starless_taps, style)
 }
 
-// A ring is sized by its line and not by the figure, so it's plain and hollow from any distance.
-fn paint_rings(ink: Pen, centers: [Point], style: Style) {
+// A tap's ring is sized by its line and not by the figure, so it's plain and hollow from any
+// distance.
+fn paint_taps(ink: Pen, centers: [Point], style: Style) {
   ink.begin_path()
   for center in centers {
     add_circle(ink, style.to_screen.place(center), 5.0 * style.weight())

@@ -7,13 +7,21 @@ import ./merging
 
 const max_bytes = 10 * 1024 * 1024
 
-pub type Refusal = too_big | unopened | blank | not_a_chart | broken | no_constellations | no_room
+// Why a whole file is refused.
+pub type FileProblem =
+  | too_big
+  | unopened
+  | blank
+  | not_a_chart
+  | broken
+  | no_constellations
+  | no_room
 
 // This comes first, so that a huge file is never loaded.
 pub fn check_size(bytes: Int) {
   claim fails == (bytes > 10_485_760)
 
-  if bytes > max_bytes { fail Refusal.too_big }
+  if bytes > max_bytes { fail FileProblem.too_big }
 }
 
 // Gives the file's constellations in order, with none for one that's damaged.
@@ -21,11 +29,11 @@ pub fn read(file: [u8]) -> List<Constellation?> {
   // One bad byte in a name shouldn't cost the whole copy.
   text = (file.strip_prefix("\u{feff}") else file).utf8_lossy()
   entries = merging.entries_in(text) else fail why_unlisted(text.trim())
-  if entries.is_empty() { fail Refusal.no_constellations }
+  if entries.is_empty() { fail FileProblem.no_constellations }
   entries.map(entry => if entry is some(it) and could_be_drawn(it) { entry } else { none })
 }
 
-fn why_unlisted(text: Str) -> Refusal {
+fn why_unlisted(text: Str) -> FileProblem {
   if text.is_empty() { return :blank }
   if text.starts_with("\{") and text.contains(`"constellations"`) { :broken } else { :not_a_chart }
 }

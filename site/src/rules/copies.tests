@@ -18,25 +18,27 @@ test "a copy reads back, even once an editor has laid it out or marked it" {
 
 test "a file of 10 MB is allowed, and one byte more isn't" {
   check_size(10_485_760)
-  expect check_size(10_485_761) fails Refusal.too_big
+  expect check_size(10_485_761) fails FileProblem.too_big
 }
 
-expect read("") fails Refusal.blank
-expect read("\u{feff} \n") fails Refusal.blank
-expect read([0x89, 'P', 'N', 'G']) fails Refusal.not_a_chart
-expect read(`{"name":"Kite"}`) fails Refusal.not_a_chart
-expect read(`I like "constellations"`) fails Refusal.not_a_chart
-expect read(`{"constellations":7}`) fails Refusal.broken
-expect read(`{"constellations":null}`) fails Refusal.broken
-expect read(`{"constellations":[]}`) fails Refusal.no_constellations
+expect read("") fails FileProblem.blank
+expect read("\u{feff} \n") fails FileProblem.blank
+expect read([0x89, 'P', 'N', 'G']) fails FileProblem.not_a_chart
+expect read(`{"name":"Kite"}`) fails FileProblem.not_a_chart
+expect read(`I like "constellations"`) fails FileProblem.not_a_chart
+expect read(`{"constellations":7}`) fails FileProblem.broken
+expect read(`{"constellations":null}`) fails FileProblem.broken
+expect read(`{"constellations":[]}`) fails FileProblem.no_constellations
 
 test "a copy is refused wherever it's cut short" {
   whole = sound_copy().into_bytes()
-  for end in `{"constellations"`.size..whole.size { expect read(whole[..end]) fails Refusal.broken }
+  for end in `{"constellations"`.size..whole.size {
+    expect read(whole[..end]) fails FileProblem.broken
+  }
 }
 
 test "a second list doesn't hide the first" {
-  expect read(sound_copy().trim_suffix("}") + `,"constellations":[7]}`) fails Refusal.broken
+  expect read(sound_copy().trim_suffix("}") + `,"constellations":[7]}`) fails FileProblem.broken
 }
 
 test "a byte in a name that isn't UTF-8 costs only that letter" {

@@ -4,7 +4,8 @@ import ./geometry { Bounds, Point }
 
 pub const max_count = 14
 
-// Two corners are never closer than this, so that the eye can tell their stars apart.
+// Two corners are never closer than this, so that the eye can tell their stars apart. `limits`
+// holds a corrected drawing to it too.
 pub const spacing = 115.0
 
 // A bend that's shallower than this is put down to a shaky hand.

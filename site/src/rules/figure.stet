@@ -5,7 +5,8 @@ import ./corners { Line }
 import ./geometry { Bounds, Point, Pose }
 import ./outlines
 
-// A figure is centered on the origin, and this is the length of its longer side.
+// A figure has coordinates of its own, in which it's centered on the origin and this is the length
+// of its longer side.
 pub const size = 1000.0
 
 // Points of a stroke that are closer together than this add nothing that could be seen.
@@ -22,16 +23,16 @@ pub Figure is Json
 // A saved figure is read back through this, so a damaged one never reaches the painter.
 fn is_sound(strokes: [List<Point>], points: [Point], lines: [Line]) -> Bool {
   2 <= points.size <= corners.max_count
-    and points.all(point => is_on_pad(point))
+    and points.all(point => is_in_bounds(point))
     and points.all(point => points.count(other => other.distance(point) < 1.0) == 1)
-    and strokes.all(stroke => not stroke.is_empty() and stroke.all(point => is_on_pad(point)))
+    and strokes.all(stroke => not stroke.is_empty() and stroke.all(point => is_in_bounds(point)))
     and lines.all(((from, to)) => 0 <= from < points.size and 0 <= to < points.size)
 }
 
-fn is_on_pad(point: Point) -> Bool { point.x.abs() <= size and point.y.abs() <= size }
+fn is_in_bounds(point: Point) -> Bool { point.x.abs() <= size and point.y.abs() <= size }
 
-// A figure, and the pose that puts it back where it was drawn. `rings` are its corners as they are
-// on the pane, in the same order.
+// A figure, and the pose that puts it back on the pane, where it was drawn. `rings` are its corners
+// as they're ringed in gold there, in the same order.
 pub data Tracing { figure: Figure, pose: Pose, rings: List<Corner> }
 
 pub fn Tracing.points(self) -> List<Point> { @rings.map(ring => ring.point) }
@@ -70,43 +71,53 @@ pub fn trace(drawing: [List<Point>], least_size: F64, chosen: Choices? = none) -
   bounds = bounds_of(drawing)
   if bounds.longer_side() < least_size { return none }
   pose = pose_in(bounds)
-  to_pad = pose.inverse()
-  strokes = drawing.filter(stroke => not stroke.is_empty()).map(stroke => stroke_on(to_pad, stroke))
+  to_figure = pose.inverse()
+  strokes =
+    drawing.filter(stroke => not stroke.is_empty()).map(stroke => stroke_on(to_figure, stroke))
   unbroken = outlines.of(strokes)
-  if chosen is some(choices) {
-    var rings = choices.corners
-    corners.put_widest_pair_first(edit rings, ring => corner_on(to_pad, ring.point))
-    points = rings.map(ring => corner_on(to_pad, ring.point))
-    lines = choices.lines(rings.map(ring => ring.id), corners.join(unbroken, points))
-    return Tracing { figure: Figure { strokes, corners: points, lines }, pose, rings }
+  (rings, points) = if chosen is some(choices) {
+    chosen_corners(choices, pose)
+  } else {
+    try picked_corners(unbroken, pose)
   }
 
+  var lines = corners.join(unbroken, points)
+  if chosen is some(choices) { lines = choices.lines(rings.map(ring => ring.id), lines) }
+  Tracing { figure: Figure { strokes, corners: points, lines }, pose, rings }
+}
+
+// These two give the corners as they are on the pane, and as they are in the figure.
+fn chosen_corners(choices: Choices, pose: Pose) -> (List<Corner>, List<Point>) {
+  to_figure = pose.inverse()
+  var rings = choices.corners
+  corners.put_widest_pair_first(edit rings, ring => corner_on(to_figure, ring.point))
+  points = rings.map(ring => corner_on(to_figure, ring.point))
+  (rings, points)
+}
+
+fn picked_corners(unbroken: [List<Point>], pose: Pose) -> (List<Corner>, List<Point>)? {
   points = corners.pick(unbroken)
   if points.size < 2 { return none }
-  Tracing {
-    rings: Choices(points.map(point => pose.place(point))).corners,
-    figure: Figure { lines: corners.join(unbroken, points), strokes, corners: points },
-    pose,
-  }
+  (Choices(points.map(point => pose.place(point))).corners, points)
 }
 
 // The corners that the drawing's last stroke has room for, beside those that are `kept`. All of
 // them are on the pane.
 pub fn corners_of_last(drawing: [List<Point>], kept: [Point]) -> List<Point> {
   pose = pose_in(bounds_of(drawing))
-  to_pad = pose.inverse()
-  var points = kept.map(point => corner_on(to_pad, point))
-  corners.add_corners(edit points, [stroke_on(to_pad, drawing.last() else return [])])
+  to_figure = pose.inverse()
+  var points = kept.map(point => corner_on(to_figure, point))
+  corners.add_corners(edit points, [stroke_on(to_figure, drawing.last() else return [])])
   points[kept.size..].map(point => pose.place(point))
 }
 
-fn stroke_on(to_pad: Pose, stroke: [Point]) -> List<Point> {
-  thinned(stroke.map(point => rounded(to_pad.place(point))))
+fn stroke_on(to_figure: Pose, stroke: [Point]) -> List<Point> {
+  thinned(stroke.map(point => rounded(to_figure.place(point))))
 }
 
 // A corner that the page picked comes back from the pane exactly as it was, and none moves by
 // enough to crowd another.
-fn corner_on(to_pad: Pose, point: Point) -> Point { rounded(to_pad.place(point) * 1e6) / 1e6 }
+fn corner_on(to_figure: Pose, point: Point) -> Point { rounded(to_figure.place(point) * 1e6) / 1e6 }
 
 // Whole numbers take less room when they're saved.
 fn rounded(point: Point) -> Point { Point { x: point.x.round(), y: point.y.round() } }

@@ -72,19 +72,20 @@ fn band(coordinate: F64) -> Int {
   ((coordinate + sky.radius) / cell_size).to_int_clamped(0, cells_across - 1)
 }
 
-// The square of a star's distance from a point.
-pub spec fn gap(star: StarId, point: Point) -> F64 {
+pub spec fn squared_distance(star: StarId, point: Point) -> F64 {
   opaque
   sky.position(star).squared_distance(point)
 }
 
 pub fn FreeStars.nearest(self, point: Point, except: [StarId]) -> StarId? {
   claim if result is some(star) { not @taken.has(star) and not except.has(star) }
-  claim if result is some(star) { gap(star, point) < 45.0 * 45.0 }
+  claim if result is some(star) { squared_distance(star, point) < 45.0 * 45.0 }
 
   // The grid hides no star. None is nearer, and any that's as near comes later, so is no brighter.
   claim every other: StarId {
-    if gap(other, point) < 45.0 * 45.0 and not @taken.has(other) and not except.has(other) {
+    if squared_distance(other, point) < 45.0 * 45.0
+        and not @taken.has(other)
+        and not except.has(other) {
       result is some(star) and comes_first(star, other, point)
     }
   }
@@ -96,7 +97,7 @@ pub fn FreeStars.nearest(self, point: Point, except: [StarId]) -> StarId? {
   var least = reach * reach
   cell = @cells[band(point.y) * cells_across + band(point.x)]
   prove every other: StarId {
-    if gap(other, point) < reach * reach and not @taken.has(other) { cell.has(other) }
+    if squared_distance(other, point) < reach * reach and not @taken.has(other) { cell.has(other) }
   } by {
     in_reach_is_near(other, point)
   }
@@ -105,38 +106,41 @@ pub fn FreeStars.nearest(self, point: Point, except: [StarId]) -> StarId? {
     invariant if found is some(it) {
       cell[..done].has(it)
         and not except.has(it)
-        and identical(least, gap(it, point))
+        and identical(least, squared_distance(it, point))
         and least < reach * reach
     } else {
       least == reach * reach
     }
 
     invariant every other in cell[..done] {
-      if gap(other, point) < reach * reach and not except.has(other) {
+      if squared_distance(other, point) < reach * reach and not except.has(other) {
         found is some(it) and comes_first(it, other, point)
       }
     }
 
-    distance = sky.position(star).squared_distance(point)
-    prove identical(distance, gap(star, point))
-    if distance < least and not except.has(star) { (found, least) = (some(star), distance) }
+    squared = sky.position(star).squared_distance(point)
+    prove identical(squared, squared_distance(star, point))
+    if squared < least and not except.has(star) { (found, least) = (some(star), squared) }
   }
 
   found
 }
 
 pub spec fn comes_first(star: StarId, other: StarId, point: Point) -> Bool {
-  gap(star, point) < gap(other, point) or (gap(star, point) == gap(other, point) and star <= other)
+  squared_distance(star, point) < squared_distance(other, point)
+    or (squared_distance(star, point) == squared_distance(other, point) and star <= other)
 }
 
 pub spec fn is_nearest(star: StarId, point: Point, taken: Set<StarId>, except: [StarId]) -> Bool {
   opaque
 
-  gap(star, point) < 45.0 * 45.0
+  squared_distance(star, point) < 45.0 * 45.0
     and not taken.has(star)
     and not except.has(star)
     and every other: StarId {
-      if gap(other, point) < 45.0 * 45.0 and not taken.has(other) and not except.has(other) {
+      if squared_distance(other, point) < 45.0 * 45.0
+          and not taken.has(other)
+          and not except.has(other) {
         comes_first(star, other, point)
       }
     }

@@ -17,7 +17,7 @@ pub fn Point.angle(self) -> F64 { @y.atan2(@x) }
 pub fn Point.distance(self, other: Point) -> F64 { @squared_distance(other).sqrt() }
 
 // The distance to a millionth, so that a tie isn't settled by how each side was rounded.
-pub fn Point.gap(self, other: Point) -> F64 { (@distance(other) * 1e6).round() / 1e6 }
+pub fn Point.rounded_distance(self, other: Point) -> F64 { (@distance(other) * 1e6).round() / 1e6 }
 
 pub fn Point.squared_distance(self, other: Point) -> F64 {
   (@x - other.x) * (@x - other.x) + (@y - other.y) * (@y - other.y)
@@ -39,7 +39,7 @@ pub fn Point.distance_to_segment(self, from: Point, to: Point) -> F64 {
 // Of two points of the path that are equally near, it's the earlier.
 pub fn Point.nearest_on(self, path: [Point]) -> Point {
   spots = List.filled_by(path.size, i => @nearest_between(path[max(i - 1, 0)], path[i]))
-  spots.min_by(spot => @gap(spot)) else panic("a path has a point")
+  spots.min_by(spot => @rounded_distance(spot)) else panic("a path has a point")
 }
 
 // A move, a turn and a change of size. It never mirrors or stretches. A step of one to the right

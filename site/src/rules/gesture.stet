@@ -28,7 +28,7 @@ pub fn Gesture.move_to(edit self, point: Point) {
 
 // The position of the nearest ring that's in reach of a point.
 pub fn Gesture.ring_at(self, point: Point, tracing: Tracing) -> Int? {
-  ring = try tracing.rings.min_by(it => it.point.gap(point))
+  ring = try tracing.rings.min_by(it => it.point.rounded_distance(point))
   if ring.point.distance(point) <= reach * @pixel { tracing.rings.find(ring) } else { none }
 }
 
@@ -59,15 +59,15 @@ fn Gesture.landing(self, point: Point, strokes: [List<Point>], tracing: Tracing)
   var best = point, least = F64.infinity()
   for i, stroke in strokes {
     var spot = point.nearest_on(stroke)
-    var gap = point.gap(spot)
+    var distance = point.rounded_distance(spot)
 
     // The middle of a round eye may be further from its ink than a tap reaches.
     if dots.first_where(it => tracing.figure.strokes[i].all(part => it.has(part))) is some(dot) {
       spot = tracing.pose.place(Bounds.around(dot).middle())
-      gap = min(gap, point.gap(spot))
+      distance = min(distance, point.rounded_distance(spot))
     }
 
-    if gap < least { (best, least) = (spot, gap) }
+    if distance < least { (best, least) = (spot, distance) }
   }
 
   if least > reach * @pixel { fail Refusal.out_of_reach }

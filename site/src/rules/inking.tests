@@ -10,16 +10,16 @@ fn square_with(mark: [(Int, Int)]) -> Inking {
 
 test "a tap that slips is one ring, with nothing left inside it" {
   inking = square_with([(430, 430), (454, 430)])
-  [ring] = inking.rings else panic("there's one tap")
-  expect ring.distance(Point { x: 442.0, y: 430.0 }) < 1e-6 and inking.paths.size == 1
+  [tap] = inking.starless_taps else panic("there's one tap")
+  expect tap.distance(Point { x: 442.0, y: 430.0 }) < 1e-6 and inking.paths.size == 1
 }
 
 test "a short dash stays as it was drawn" {
   inking = square_with([(430, 430), (456, 430)])
-  expect inking.rings == [] and inking.paths.size == 2
+  expect inking.starless_taps == [] and inking.paths.size == 2
 }
 
 test "a tap that's on a star gets no ring, and one that's beside it does" {
-  expect square_with([(495, 495)]).rings.size == 0
-  expect square_with([(480, 480)]).rings.size == 1
+  expect square_with([(495, 495)]).starless_taps.size == 0
+  expect square_with([(480, 480)]).starless_taps.size == 1
 }

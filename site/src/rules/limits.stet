@@ -1,5 +1,6 @@
 // The three limits that a corrected drawing keeps, and the reasons for refusing a change.
 import ./corners
+import ./figure
 import ./geometry { Point }
 
 pub table Refusal | reason: Str {
@@ -11,12 +12,12 @@ pub table Refusal | reason: Str {
   too_bunched     | "That would bunch them all together. Keep two far apart."
 }
 
-// These are shares of the drawing's longer side. Each is a hair under, so that rounding never
-// refuses exactly 11.5% or exactly half.
-const least_gap = 0.11499999
+// These are shares of the drawing's longer side, and the first is the 11.5% that the page picks by.
+// Each is a hair under, so that rounding never refuses exactly 11.5% or exactly half.
+const least_spacing = (corners.spacing - 0.00001) / figure.size
 const least_span = 0.49999999
 
-pub fn are_apart(a: Point, b: Point, side: F64) -> Bool { a.distance(b) >= least_gap * side }
+pub fn are_apart(a: Point, b: Point, side: F64) -> Bool { a.distance(b) >= least_spacing * side }
 
 pub spec fn are_kept(points: [Point], side: F64) -> Bool {
   2 <= points.size <= 14

@@ -3,7 +3,7 @@ import browser
 import json
 import widgets/toasts
 import ../rules/atlas { Atlas, Constellation }
-import ../rules/copies { Refusal }
+import ../rules/copies { FileProblem }
 import ../rules/merging { Merge }
 import ./library
 import ./saving
@@ -18,15 +18,15 @@ pub fn save() {
 pub action add_from(file: File) {
   queue if running
 
-  await add_or_refuse(file) catch refusal {
-    toasts.show("{reason_for(refusal)} Nothing was added.", kind: :error, duration: 10s)
+  await add_or_refuse(file) catch problem {
+    toasts.show("{reason_for(problem)} Nothing was added.", kind: :error, duration: 10s)
   }
 }
 
 fn add_or_refuse(file: File) {
   copies.check_size(Files.size(file))
-  entries = copies.read(await Files.read_bytes(file) else fail Refusal.unopened)
-  merge = library.add_all(entries) else fail Refusal.no_room
+  entries = copies.read(await Files.read_bytes(file) else fail FileProblem.unopened)
+  merge = library.add_all(entries) else fail FileProblem.no_room
   notice = report(merge)
 
   // A large copy takes seconds to paint, which would use up the notice's time.
@@ -40,7 +40,7 @@ fn add_or_refuse(file: File) {
   }
 }
 
-table reason_for(refusal: Refusal) -> Str {
+table reason_for(problem: FileProblem) -> Str {
   :too_big           => "That file is over 10 MB, which is too big for a star chart."
   :unopened          => "That file couldn't be opened."
   :blank             => "That file is empty."

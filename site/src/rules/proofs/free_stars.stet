@@ -41,7 +41,7 @@ spec fn is_filed(cells: [List<StarId>], taken: Set<StarId>, count: Int) -> Bool 
 }
 
 proof fn in_reach_is_near(star: StarId, point: Point) {
-  require gap(star, point) < reach * reach
+  require squared_distance(star, point) < reach * reach
   claim is_near(sky.position(star).x, band(point.x))
     and is_near(sky.position(star).y, band(point.y))
 
