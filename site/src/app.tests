@@ -13,6 +13,19 @@ with test_tabs
 
 const invitation = "Draw anything on the night, or borrow an idea."
 
+test "a first constellation is found as README.md shows" {
+  set_time_limit(120s)
+  tab = open_page()
+  tab.click("Teapot")
+  expect advice(tab) == "12 corners, and each will need a star."
+  find_it(tab)
+  expect advice(tab) == "Found! 12 stars, 95% alike. The brightest is Halinoth."
+  tab.click("Name it")
+  expect steps.notices(tab) == ["The Teapot is on your star chart."]
+  tab.click("Star chart 1")
+  expect steps.plates(tab) == ["The Teapot"]
+}
+
 test "the stars are painted where the sky has them, and a drag carries them along" {
   tab = open_page()
   expect landmarks().size > 3 and landmarks().all(at => is_lit(tab, at))
