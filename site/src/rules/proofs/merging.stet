@@ -1,4 +1,4 @@
-// What follows from the rule of `onto`. Each public lemma here is a promise that README.md makes.
+// What follows from the rule of `onto`. The public lemmas are the promises that users rely on.
 part of merging
 
 // The atlas's own stay as they were, and come first.
