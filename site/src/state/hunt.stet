@@ -1,7 +1,7 @@
 // Takes a drawing through the search, and shows what was found.
 import widgets/toasts
 import ../rules/artwork { Artwork }
-import ../rules/atlas { Constellation }
+import ../rules/atlas { Atlas, Constellation }
 import ../rules/camera { Camera }
 import ../rules/figure { Tracing }
 import ../rules/geometry { Pose }
@@ -41,15 +41,19 @@ pub live is_drawing = @phase is :drawing
 // It outlasts a search that has to be run again.
 pub var typed_name = ""
 
-// Whether a search had stars for the drawing, but none that would keep it in the sky. That holds
-// until the drawing or the chart changes.
-pub live has_met_rim = remember_rim.running
+// The drawing and the chart on which a search had stars, but none that would keep it in the sky.
+var rim_met_on: (Tracing?, Atlas)? = none
 
+pub live has_met_rim =
+  @rim_met_on is some((tracing, chart)) and tracing == sketch.tracing and chart == saving.chart
+
+// Once either has changed it's forgotten, even if the change is undone.
 action remember_rim() {
   restart if running
 
-  (tracing, chart) = (sketch.tracing, saving.chart)
-  await until sketch.tracing != tracing or saving.chart != chart
+  @rim_met_on = (sketch.tracing, saving.chart)
+  await until not @has_met_rim
+  @rim_met_on = none
 }
 
 var view_before = lookout.home
@@ -105,7 +109,7 @@ action look_for(tracing: Tracing) {
     if seeker.has_met_rim {
       remember_rim()
     } else {
-      remember_rim.stop()
+      @rim_met_on = none
       toasts.show("Too few stars are left for that. Try fewer corners, or let a constellation go.")
     }
 
